@@ -1,0 +1,56 @@
+// One sequin, and what it means for it to lie on another.
+import colors { Color }
+import ./stitches { Stitch, are_adjacent, are_neighbors }
+
+pub const upright = 90
+
+// How far a sequin is raised from the cloth, in degrees.
+pub type Lift = Int where 0 <= it <= upright
+
+// A sequin shows its front while it leans toward the bottom of the cushion, and its back while it
+// leans toward the top.
+pub type Face = front | back
+
+pub fn Face.opposite(self) -> Face {
+  if self == :front { :back } else { :front }
+}
+
+pub data Colors { front: Color, back: Color }
+
+pub data Sequin {
+  stitch: Stitch,
+  colors: Colors,
+  face: Face = :front,
+  lift: Lift = 0,
+  // Of two sequins that lean toward each other, the one that flipped later has the higher layer.
+  layer: Int = 0,
+}
+
+pub fn Sequin.leans_toward(self, other: Sequin) -> Bool {
+  match @face {
+    :front => other.stitch.row > @stitch.row
+    :back => other.stitch.row < @stitch.row
+  }
+}
+
+// Sequins that lean the same way overlap like roof tiles. Where two lean toward each other, the one
+// that came down last is on top.
+pub fn Sequin.lies_on(self, other: Sequin) -> Bool {
+  if not @leans_toward(other) { return false }
+  if other.face == @face { return are_adjacent(@stitch, other.stitch) }
+  are_neighbors(@stitch, other.stitch) and @layer > other.layer
+}
+
+// The least lift that a sequin can have while it lies on one with this lift. It's less than the
+// lift beneath, since the upper one only touches with its tip.
+pub fn resting_on(beneath: Lift) -> Lift { beneath * 3 / 5 }
+
+// The most lift that a sequin can have under one with this lift.
+pub fn room_under(above: Lift) -> Lift {
+  claim every lift: Lift { (lift <= result) == (resting_on(lift) <= above) }
+
+  min((above * 5 + 4) / 3, upright)
+}
+
+// At this lift, a sequin's tip has drawn back behind the next row's stitches.
+pub const clear = 54
