@@ -1,0 +1,137 @@
+// The rules of the cushion. Other modules can read the sequins, but can only move one by `tilt` or
+// `flip`, so the claims here hold whatever a hand does.
+import ./sequin { Colors, Face, Lift, Sequin, clear, resting_on, room_under, upright }
+import ./stitches { Index, are_adjacent, count, neighbors, stitch_at }
+
+pub type Fabric { pub readonly sequins: List<Sequin>, flips: Int }
+  claim @sequins.size == count
+  claim every i in 0..count { @sequins[i].stitch == stitch_at(i) }
+  // No sequin is ever raised through one that's lying on it.
+  claim every a in @sequins {
+    every b in @sequins {
+      if a.lies_on(b) { a.lift >= resting_on(b.lift) }
+    }
+  }
+  // Where two sequins lean toward each other, there's never a tie for which is on top.
+  claim every a in @sequins {
+    a.layer <= @flips and every b in @sequins {
+      if a.face != b.face { a.layer != b.layer }
+    }
+  }
+  claim every method { keeps_colors_and_stitches(old @sequins, @sequins) }
+  claim every method { flips_only_upright_and_uncovered(old @sequins, @sequins) }
+  claim every method { nothing_passes_through(old @sequins, @sequins) }
+
+spec fn keeps_colors_and_stitches(was: [Sequin], now: [Sequin]) -> Bool {
+  every i in 0..count {
+    now[i].colors == was[i].colors and now[i].stitch == was[i].stitch
+  }
+}
+
+spec fn flips_only_upright_and_uncovered(was: [Sequin], now: [Sequin]) -> Bool {
+  every i in 0..count {
+    if now[i].face != was[i].face {
+      was[i].lift == upright and now[i].lift == upright and every other in was {
+        if other.lies_on(was[i]) { other.lift >= clear }
+      }
+    }
+  }
+}
+
+// The harm to rule out is a sequin that was under another, and turns up on top of it. That can only
+// happen while both are raised clear of each other's stitches.
+spec fn nothing_passes_through(was: [Sequin], now: [Sequin]) -> Bool {
+  every i in 0..count {
+    every j in 0..count {
+      if was[i].lies_on(was[j]) and now[j].lies_on(now[i]) {
+        was[i].lift >= clear and was[j].lift >= clear
+      }
+    }
+  }
+}
+
+// Sews a fabric whose sequins all lie flat, front up.
+pub fn Fabric.new(colors: [Colors]) -> Fabric {
+  require colors.size == count
+  claim every i, each in result.sequins {
+    each.colors == colors[i] and each.face == :front and each.lift == 0
+  }
+
+  var sequins = List<Sequin>()
+  for index in 0..count {
+    sequins.push(Sequin { stitch: stitch_at(index), colors: colors[index] })
+  }
+
+  Fabric { sequins, flips: 0 }
+}
+
+// Whether `moving` could have this lift without passing through `other`.
+spec fn fits(moving: Sequin, lift: Lift, other: Sequin) -> Bool {
+  (if other.lies_on(moving) { other.lift >= resting_on(lift) })
+    and (if moving.lies_on(other) { lift >= resting_on(other.lift) })
+}
+
+spec fn has_room(sequins: [Sequin], index: Index, lift: Lift) -> Bool {
+  every other in sequins { fits(sequins[index], lift, other) }
+}
+
+// The lowest and the highest lift that a sequin's neighbors leave room for.
+fn Fabric.lift_range(self, index: Index) -> (Lift, Lift) {
+  claim every lift: Lift {
+    has_room(@sequins, index, lift) == (result.0 <= lift <= result.1)
+  }
+
+  moving = @sequins[index]
+  near = neighbors(index)
+  var lowest: Lift = 0, highest: Lift = upright
+  for done, at in near {
+    invariant every lift: Lift {
+      (lowest <= lift <= highest) == every k in 0..done { fits(moving, lift, @sequins[near[k]]) }
+    }
+
+    other = @sequins[at]
+    if other.lies_on(moving) { highest = min(highest, room_under(other.lift)) }
+    if moving.lies_on(other) { lowest = max(lowest, resting_on(other.lift)) }
+  }
+
+  (lowest, highest)
+}
+
+// Raises or lowers one sequin toward `wanted`, as far as its neighbors let it go. Returns its new
+// lift.
+pub fn Fabric.tilt(edit self, index: Index, wanted: Lift) -> Lift {
+  spec was = old @sequins[index]
+  claim @sequins[index] == Sequin { ..was, lift: result }
+  claim every i in 0..count { i == index or @sequins[i] == old @sequins[i] }
+  claim min(was.lift, wanted) <= result <= max(was.lift, wanted)
+  claim if result < wanted { not has_room(old @sequins, index, result + 1) }
+  claim if result > wanted { not has_room(old @sequins, index, result - 1) }
+
+  (lowest, highest) = @lift_range(index)
+  lift = wanted.clamp(lowest, highest)
+  @sequins[index].lift = lift
+  lift
+}
+
+// Whether `other` keeps an upright sequin from going over, by hanging low over its stitch.
+pub fn is_in_the_way(other: Sequin, standing: Sequin) -> Bool {
+  other.leans_toward(standing)
+    and are_adjacent(other.stitch, standing.stitch)
+    and other.lift < clear
+}
+
+// Tips an upright sequin over to its other side, where it's still upright. Returns false, and does
+// nothing, if it isn't upright or has to wait for a neighbor.
+pub fn Fabric.flip(edit self, index: Index) -> Bool {
+  spec was = old @sequins[index]
+  claim result == (was.lift == upright and not (old @sequins).any(it => is_in_the_way(it, was)))
+  claim if result { @sequins[index].face != was.face } else { identical(self, old self) }
+  claim every i in 0..count { i == index or @sequins[i] == old @sequins[i] }
+
+  moving = @sequins[index]
+  if moving.lift < upright { return false }
+  if neighbors(index).any(at => is_in_the_way(@sequins[at], moving)) { return false }
+  @flips += 1
+  @sequins[index] = Sequin { ..moving, face: moving.face.opposite(), layer: @flips }
+  true
+}
