@@ -1,6 +1,6 @@
-import colors
+import ./color { hex }
 
-const green_and_red = Colors { front: colors.rgb(0, 160, 80), back: colors.rgb(200, 0, 30) }
+const green_and_red = Colors { front: hex(0x00a050), back: hex(0xc8001e) }
 
 pub fn plain_fabric() -> Fabric { Fabric(List.filled(count, green_and_red)) }
 

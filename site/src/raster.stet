@@ -1,6 +1,6 @@
 // Paints disks into pixels. A canvas can fill a few thousand flat shapes in a frame, but can't
 // shade each one, so the sequins are painted here and handed to it as one image.
-import colors { Color }
+import ./color { Color }
 import ./stitches { hole_offset }
 import ./vector { Vector }
 
@@ -89,9 +89,9 @@ data Ink {
 // The edge is smoothed over about a pixel, which takes the disk's narrowest radius in pixels.
 fn Ink.new(disk: Disk, narrowest_radius: F64) -> Ink {
   Ink {
-    red: F32(disk.color.red()) / 255.0,
-    green: F32(disk.color.green()) / 255.0,
-    blue: F32(disk.color.blue()) / 255.0,
+    red: F32(disk.color.red) / 255.0,
+    green: F32(disk.color.green) / 255.0,
+    blue: F32(disk.color.blue) / 255.0,
     level: F32(disk.sheen.level),
     slope: (F32(disk.sheen.slope.x), F32(disk.sheen.slope.y)),
     rim: (F32(disk.sheen.rim.x), F32(disk.sheen.rim.y)),
@@ -106,7 +106,8 @@ inline fn Ink.beneath(self, pixel: u32, u: F32, v: F32) -> u32 {
   from_hole = u * u + (v + F32(hole_offset)) * (v + F32(hole_offset))
   light = (@level + u * (@slope.0 + edge * @rim.0) + v * (@slope.1 + edge * @rim.1))
     * fraction(from_hole * 32.0 - 0.3)
-  glare = fraction((light - 1.0) * 0.42)
+  glare = fraction((light - 1.0) * 0.4)
+  tint = fraction(light / 1.2) * 1.2
 
   room = F32(i32.wrap(~pixel >> 24))
   cover = fraction((1.0 - outward) * @sharpness) * room
@@ -114,9 +115,9 @@ inline fn Ink.beneath(self, pixel: u32, u: F32, v: F32) -> u32 {
 
   // The colors are rounded down, so that none can add up to more than the opacity and overflow.
   pixel
-    +% (byte(fraction(@red * light + glare) * cover)
-      | (byte(fraction(@green * light + glare) * cover) << 8)
-      | (byte(fraction(@blue * light + glare) * cover) << 16)
+    +% (byte(fraction(@red * tint + glare) * cover)
+      | (byte(fraction(@green * tint + glare) * cover) << 8)
+      | (byte(fraction(@blue * tint + glare) * cover) << 16)
       | (byte(cover + shadow + 0.5) << 24))
 }
 

@@ -1,7 +1,7 @@
-import colors
+import ./color { hex }
 
-const red = colors.rgb(255, 0, 0)
-const blue = colors.rgb(0, 0, 255)
+const red = hex(0xff0000)
+const blue = hex(0x0000ff)
 
 fn round_disk(x: F64, y: F64, color: Color, level: F64 = 1.0) -> Disk {
   shape = Ellipse { center: Vector { x, y }, across: Vector { x: 1.0 }, along: Vector { y: 1.0 } }
@@ -38,7 +38,7 @@ test "dim light darkens a disk, and strong light whitens it" {
 test "white disks pile up without any channel overflowing, even off the edge" (
   centers: List<(i8, i8)>,
 ) {
-  white = colors.rgb(255, 255, 255)
+  white = hex(0xffffff)
   disks = centers.map(((x, y)) => round_disk(F64(x) / 23.0, F64(y) / 23.0, white, level: 9.0))
   for pixel in painted(disks) {
     gray = pixel & 0xff

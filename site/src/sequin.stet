@@ -1,5 +1,5 @@
 // One sequin, and what it means for it to lie on another.
-import colors { Color }
+import ./color { Color }
 import ./stitches { Stitch, are_adjacent, are_neighbors }
 
 pub const upright = 90

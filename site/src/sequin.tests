@@ -1,10 +1,10 @@
-import colors
+import ./color { hex }
 import ./stitches { hole_offset, row_spacing }
 
 const reach = 1.0 + hole_offset
 
 fn sewn_at(row: u8, across: u8, face: Face, layer: Int = 0) -> Sequin {
-  sides = Colors { front: colors.rgb(0, 255, 0), back: colors.rgb(255, 0, 0) }
+  sides = Colors { front: hex(0x00ff00), back: hex(0xff0000) }
   Sequin { stitch: Stitch { row, across }, colors: sides, face, layer }
 }
 

@@ -1,0 +1,27 @@
+// The colors that a cushion is sewn in.
+import random
+import ./color { Color, hex }
+import ./pillow
+import ./sequin { Colors }
+import ./stitches { count, stitch_at }
+
+// Each side shades from one color to another across the cushion.
+pub data Ombre { from: Color, to: Color }
+
+const greens = Ombre { from: hex(0x22c83c), to: hex(0x00b06e) }
+const reds = Ombre { from: hex(0xf51e28), to: hex(0xe10a50) }
+
+// Gives each sequin its own two colors, since no two come out of the dye quite alike.
+pub fn dye() -> List<Colors> {
+  var rng = random.new(1), dyed = List<Colors>()
+  for index in 0..count {
+    place = pillow.on_cloth(stitch_at(index))
+    share = (0.5 + 0.25 * (place.x + place.y) + 0.14 * rng.normal()).clamp(0.0, 1.0)
+    dyed.push(Colors {
+      front: greens.from.mixed_with(greens.to, share),
+      back: reds.from.mixed_with(reds.to, share),
+    })
+  }
+
+  dyed
+}

@@ -1,0 +1,27 @@
+import ./sequin { Sequin }
+import ./stitches { Index, count, neighbors }
+
+// Lists every sequin once, after all those that lie on it. Sequins can overlap in a ring, like the
+// flaps of a box, and then one of the ring has to come too early.
+pub fn from_the_top(sequins: [Sequin]) -> List<Index> {
+  var order = List<Index>(), waiting = List<Index>(), is_found = List.filled(count, false)
+  for start in 0..count {
+    if is_found[start] { continue }
+    is_found[start] = true
+    waiting.push(start)
+    while waiting.last() is some(index) {
+      cover = neighbors(index)
+        .first_where(at => { not is_found[at] and sequins[at].lies_on(sequins[index]) })
+
+      if cover is some(at) {
+        is_found[at] = true
+        waiting.push(at)
+      } else {
+        order.push(index)
+        _ = waiting.pop()
+      }
+    }
+  }
+
+  order
+}

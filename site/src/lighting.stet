@@ -1,0 +1,47 @@
+// The room that the sequins mirror. A sequin's tilt is the flat part of the direction that it
+// faces, and it's brightest at the tilt that reflects a light straight at the viewer.
+import ./raster { Sheen }
+import ./vector { Vector }
+
+// The tilt at which a sequin mirrors the lamp, when nobody has moved that.
+pub const usual_lamp = Vector { x: -0.14, y: -0.17 }
+
+const window = Vector { x: 0.5, y: 0.22 }
+
+// Small lights hang round the lamp and move with it, so that no part of the cushion is dull.
+const bulbs = [
+  Vector { x: 0.42, y: -0.02 },
+  Vector { x: 0.24, y: 0.27 },
+  Vector { x: -0.1, y: 0.4 },
+  Vector { x: 0.36, y: 0.55 },
+]
+
+// Each sequin is a little domed, so its edge is tilted this much further than its center.
+const doming = 0.06
+
+fn glow(tilt: Vector, light: Vector, spread: F64) -> F64 {
+  falloff = 1.0 / (1.0 + (tilt - light).dot(tilt - light) / (spread * spread))
+  falloff * falloff
+}
+
+pub fn brightness(tilt: Vector, lamp: Vector) -> F64 {
+  soft =
+    0.72 * glow(tilt, lamp, 0.6) + 0.5 * glow(tilt, lamp, 0.15) + 0.5 * glow(tilt, window, 0.24)
+  sharp = 2.4 * glow(tilt, lamp, 0.045) + bulbs.sum(bulb => 1.8 * glow(tilt, lamp + bulb, 0.028))
+  0.24 + soft + sharp
+}
+
+// `across` and `along` are the disk's own axes, and `exposure` is the share of light that reaches
+// it.
+pub fn sheen(tilt: Vector, across: Vector, along: Vector, lamp: Vector, exposure: F64) -> Sheen {
+  level = brightness(tilt, lamp)
+  slope = Vector {
+    x: brightness(tilt + across * doming, lamp) - brightness(tilt - across * doming, lamp),
+    y: brightness(tilt + along * doming, lamp) - brightness(tilt - along * doming, lamp),
+  } / 2.0
+
+  toward_lamp = lamp - tilt
+  rim = Vector { x: across.dot(toward_lamp), y: along.dot(toward_lamp) }
+    * (0.55 / (toward_lamp.length() + 0.1))
+  Sheen { level: level * exposure, slope: slope * exposure, rim: rim * exposure }
+}
