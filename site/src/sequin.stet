@@ -54,3 +54,6 @@ pub fn room_under(above: Lift) -> Lift {
 
 // At this lift, a sequin's tip has drawn back behind the next row's stitches.
 pub const clear = 54
+
+// From this lift up, a sequin is seen on edge and shows neither color.
+pub const on_edge = 78
