@@ -1,23 +1,98 @@
 // The whole cushion. The page runs this module as Wasm, and holds the cushion by a handle.
 import random
-import ./fabric { Fabric }
+import ./fabric { Fabric, Tally }
+import ./hand { Hand, Tool }
 import ./layers
+import ./motion { Motion, Stir, Thread, ticks_per_second }
 import ./pillow { Seat }
 import ./pose { Quirk }
 import ./raster { Raster }
-import ./sequin { Colors }
+import ./sequin { Colors, Face }
 import ./stitches { count }
 import ./vector { Vector }
 
-pub unique type Cushion { fabric: Fabric, seats: List<Seat>, quirks: List<Quirk> }
+pub unique type Cushion {
+  fabric: Fabric,
+  motion: Motion,
+  seats: List<Seat>,
+  quirks: List<Quirk>,
+  hands: Map<Int, Hand> = Map(),
+  // Time that has passed, but is less than a whole tick.
+  spare_ticks: F64 = 0.0,
+}
+
+// Each hand has an id, since several fingers can be down at once.
+pub type Touch =
+  | press(id: Int, tool: Tool, at: Vector)
+  | drag(id: Int, to: Vector)
+  | release(id: Int)
+
+// How things stand after a frame.
+pub data Report { is_moving: Bool, tally: Tally, hands: List<Hand> }
 
 export fn sew(colors: [Colors]) -> Cushion {
   var rng = random.new(2)
   Cushion {
     fabric: Fabric(colors),
+    motion: Motion(List.filled_by(count, _ => Thread.random(edit rng))),
     seats: pillow.seats(),
     quirks: List.filled_by(count, _ => Quirk.random(edit rng)),
   }
+}
+
+// Applies the touches since the last frame, and then lets some time pass.
+export fn advance(edit cushion: Cushion, touches: [Touch], seconds: F64) -> Report {
+  for touch in touches { cushion.feel(touch) }
+  hands = cushion.hands.values()
+  for index, seat in cushion.seats {
+    cushion.motion.hold(index, hands.any(hand => hand.touch_at(seat.position.flat()) > 0.0))
+  }
+
+  cushion.spare_ticks += seconds * ticks_per_second
+  var stir = Stir { is_moving: cushion.spare_ticks < 1.0 }
+  while cushion.spare_ticks >= 1.0 {
+    cushion.motion.tick(edit cushion.fabric, edit stir)
+    cushion.spare_ticks -= 1.0
+  }
+
+  Report { is_moving: stir.is_moving, tally: cushion.fabric.tally(), hands }
+}
+
+fn Cushion.feel(edit self, touch: Touch) {
+  match touch {
+    :press(id, tool, at) => @hands[id] = Hand { tool, at }
+    :drag(id, to) => if @hands.get(id) is some(hand) { @hands[id] = @dragged(copy hand, to) }
+    :release(id) => _ = @hands.swap_remove(id)
+  }
+}
+
+// Takes the hand there in short steps, so that a quick stroke misses nothing on its way.
+fn Cushion.dragged(edit self, take hand: Hand, to: Vector) -> Hand {
+  steps = (to - hand.at).length().ceil().to_int_clamped(1, 300)
+  step = (to - hand.at) / F64(steps)
+  beneath = if hand.toward is some(toward) { toward.opposite() } else { @face_near(hand.at) }
+  for _ in 0..steps {
+    hand.slide(step, beneath)
+    toward = hand.toward else continue
+    degrees = hand.tool.grip * step.length()
+    for index, seat in @seats {
+      if (seat.position.y - hand.at.y).abs() > hand.tool.reach() { continue }
+      firmness = hand.touch_at(seat.position.flat())
+      if firmness > 0.0 { @motion.push(index, toward, degrees * firmness) }
+    }
+  }
+
+  hand
+}
+
+fn Cushion.face_near(self, point: Vector) -> Face {
+  var nearest = 0, least = F64.infinity()
+  for index, seat in @seats {
+    distance = (seat.position.flat() - point).length()
+    if distance < least { (nearest, least) = (index, distance) }
+  }
+
+  @fabric.sequins[nearest].face
 }
 
 pub data Picture { width: Int, height: Int, pixels: List<u32> }

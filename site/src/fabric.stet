@@ -1,7 +1,7 @@
 // The rules of the cushion. Other modules can read the sequins, but can only move one by `tilt` or
 // `flip`, so the claims here hold whatever a hand does.
-import ./sequin { Colors, Face, Lift, Sequin, clear, resting_on, room_under, upright }
-import ./stitches { Index, are_adjacent, count, neighbors, stitch_at }
+import ./sequin { Colors, Face, Lift, Sequin, clear, on_edge, resting_on, room_under, upright }
+import ./stitches { Index, count, neighbors, stitch_at }
 
 pub type Fabric { pub readonly sequins: List<Sequin>, flips: Int }
   claim @sequins.size == count
@@ -114,10 +114,8 @@ pub fn Fabric.tilt(edit self, index: Index, wanted: Lift) -> Lift {
 }
 
 // Whether `other` keeps an upright sequin from going over, by hanging low over its stitch.
-pub fn is_in_the_way(other: Sequin, standing: Sequin) -> Bool {
-  other.leans_toward(standing)
-    and are_adjacent(other.stitch, standing.stitch)
-    and other.lift < clear
+fn is_in_the_way(other: Sequin, standing: Sequin) -> Bool {
+  other.hangs_over(standing) and other.lift < clear
 }
 
 // Tips an upright sequin over to its other side, where it's still upright. Returns false, and does
@@ -134,4 +132,26 @@ pub fn Fabric.flip(edit self, index: Index) -> Bool {
   @flips += 1
   @sequins[index] = Sequin { ..moving, face: moving.face.opposite(), layer: @flips }
   true
+}
+
+pub data Tally { fronts: Int = 0, backs: Int = 0, on_edge: Int = 0 }
+
+// Counts the sequins that show each color, and those that show neither.
+pub fn Fabric.tally(self) -> Tally {
+  claim result.fronts == @sequins.count(each => each.lift < on_edge and each.face == :front)
+  claim result.backs == @sequins.count(each => each.lift < on_edge and each.face == :back)
+  claim result.fronts + result.backs + result.on_edge == count
+
+  var tally = Tally {}
+  for each in @sequins {
+    if each.lift >= on_edge {
+      tally.on_edge += 1
+    } else if each.face == :front {
+      tally.fronts += 1
+    } else {
+      tally.backs += 1
+    }
+  }
+
+  tally
 }

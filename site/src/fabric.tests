@@ -47,3 +47,10 @@ test "a sequin that has gone over lies on top, and waits for room to go back" {
   for index in [0, 1] { expect fabric.tilt(index, clear) == clear }
   expect fabric.flip(under)
 }
+
+test "a sequin on edge is counted as neither color" {
+  var fabric = with_one_standing()
+  expect fabric.tally() == Tally { fronts: 4425, backs: 0, on_edge: 3 }
+  expect fabric.flip(under) and fabric.tilt(under, 77) == 77
+  expect fabric.tally() == Tally { fronts: 4425, backs: 1, on_edge: 2 }
+}

@@ -1,7 +1,7 @@
 // How the sequins swing on their threads. This decides where each one tries to go, and the fabric
 // decides how far it gets.
 import random { Rng }
-import ./fabric { Fabric, is_in_the_way }
+import ./fabric { Fabric }
 import ./sequin { Face, Lift, clear, on_edge, resting_on, upright }
 import ./stitches { Index, count, neighbors }
 
@@ -75,7 +75,8 @@ pub fn Motion.tick(edit self, edit fabric: Fabric, edit stir: Stir) {
       @swings[index].sink(edit fabric, index, asked, edit stir)
     }
 
-    if fabric.sequins[index].lift != lift { stir.is_moving = true }
+    // One that was asked to stay up may fall as soon as it isn't.
+    if fabric.sequins[index].lift != lift or asked > 0 { stir.is_moving = true }
   }
 }
 
@@ -104,8 +105,9 @@ fn Motion.ask_for_room(edit self, fabric: Fabric, index: Index, goal: Lift) {
 }
 
 fn Motion.go_over(edit self, edit fabric: Fabric, index: Index, edit stir: Stir) {
+  // Those that are clear already are asked too, or each would drop back while the other rose.
   for at in neighbors(index) {
-    if is_in_the_way(fabric.sequins[at], fabric.sequins[index]) { @swings[at].ask(clear) }
+    if fabric.sequins[at].hangs_over(fabric.sequins[index]) { @swings[at].ask(clear) }
   }
 
   edit swing = @swings[index]

@@ -92,9 +92,8 @@ test "a sequin stays raised only while it's held" {
   expect it.pose(0) == (:front, 0)
 }
 
-test "however a patch is pushed about, it comes to rest with nothing raised for no reason" (
-  seed: u8,
-) {
+// Pushes a corner about at random, and expects it to rest with nothing raised for no reason.
+fn jostle(seed: u8) {
   var rng = random.new(seed)
   threads = List.filled_by(count, _ => Thread.random(edit rng))
   var it = Patch { fabric: plain_fabric(), motion: Motion(threads) }
@@ -111,3 +110,7 @@ test "however a patch is pushed about, it comes to rest with nothing raised for 
     expect sequins.any(other => each.lies_on(other) and each.lift == resting_on(other.lift))
   }
 }
+
+test "however a patch is pushed about, it comes to rest" (seed: u8) { jostle(seed) }
+
+test "a patch isn't at rest while a sequin is only up because it was asked" { jostle(141) }

@@ -26,11 +26,16 @@ pub data Sequin {
   layer: Int = 0,
 }
 
-pub fn Sequin.leans_toward(self, other: Sequin) -> Bool {
+fn Sequin.leans_toward(self, other: Sequin) -> Bool {
   match @face {
     :front => other.stitch.row > @stitch.row
     :back => other.stitch.row < @stitch.row
   }
+}
+
+// Whether this one would cover the other's stitch, if it lay flat.
+pub fn Sequin.hangs_over(self, other: Sequin) -> Bool {
+  @leans_toward(other) and are_adjacent(@stitch, other.stitch)
 }
 
 // Sequins that lean the same way overlap like roof tiles. Where two lean toward each other, the one

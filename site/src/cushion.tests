@@ -1,0 +1,113 @@
+import ./color { hex }
+import ./sequin { on_edge }
+
+const green_and_red = Colors { front: hex(0x00ff00), back: hex(0xff0000) }
+
+pub fn plain_cushion() -> Cushion { sew(List.filled(count, green_and_red)) }
+
+pub fn settle(edit cushion: Cushion) -> Tally {
+  for _ in 0..600 {
+    report = advance(edit cushion, [], 1.0 / 60.0)
+    if not report.is_moving { return report.tally }
+  }
+
+  panic("the cushion never came to rest")
+}
+
+// Strokes in a straight line over some frames, and waits for the sequins to settle.
+fn stroke(
+  edit cushion: Cushion,
+  tool: Tool,
+  from: (F64, F64),
+  to: (F64, F64),
+  frames: Int = 30,
+) -> Tally {
+  (start, end) = (Vector { x: from.0, y: from.1 }, Vector { x: to.0, y: to.1 })
+  _ = advance(edit cushion, [:press(1, tool, start)], 1.0 / 60.0)
+  for frame in 1..=frames {
+    _ = advance(
+      edit cushion,
+      [:drag(1, start + (end - start) * (F64(frame) / F64(frames)))],
+      1.0 / 60.0,
+    )
+  }
+
+  _ = advance(edit cushion, [:release(1)], 1.0 / 60.0)
+  settle(edit cushion)
+}
+
+// The share of the sequins that lie back up, of those that are sewn between two lines down the
+// middle of the cushion.
+fn share_flipped(cushion: Cushion, left: F64, right: F64) -> F64 {
+  var sewn = 0, flipped = 0
+  for index, each in cushion.fabric.sequins {
+    at = cushion.seats[index].position
+    if not (left < at.x < right and 25.0 < at.y < 65.0) { continue }
+    sewn += 1
+    if each.face == :back and each.lift < on_edge { flipped += 1 }
+  }
+
+  F64(flipped) / F64(sewn)
+}
+
+test "a finger stroked up flips its own track, and leaves some standing" {
+  var cushion = plain_cushion()
+  tally = stroke(edit cushion, :finger, (55.0, 70.0), (55.0, 20.0))
+  expect share_flipped(cushion, 52.0, 58.0) > 0.95
+  expect share_flipped(cushion, 0.0, 50.4) == 0.0 and share_flipped(cushion, 59.6, 110.0) == 0.0
+  expect 0 < tally.on_edge < tally.backs / 5
+}
+
+test "a stroke with the grain flips nothing" {
+  var cushion = plain_cushion()
+  expect stroke(edit cushion, :palm, (55.0, 20.0), (55.0, 70.0)) == Tally { fronts: count }
+}
+
+test "a palm smooths away what a finger did" {
+  var cushion = plain_cushion()
+  _ = stroke(edit cushion, :finger, (55.0, 70.0), (55.0, 20.0))
+  expect stroke(edit cushion, :palm, (55.0, 0.0), (55.0, 88.0), frames: 60)
+    == Tally { fronts: count }
+}
+
+test "a flick that takes one frame misses nothing on its way" {
+  var cushion = plain_cushion()
+  _ = stroke(edit cushion, :finger, (55.0, 70.0), (55.0, 20.0), frames: 1)
+  expect share_flipped(cushion, 52.0, 58.0) > 0.9
+}
+
+test "a comb leaves stripes" {
+  var cushion = plain_cushion()
+  _ = stroke(edit cushion, :comb, (55.0, 70.0), (55.0, 20.0))
+  expect share_flipped(cushion, 57.5, 59.5) > 0.9 and share_flipped(cushion, 64.5, 66.5) > 0.9
+  expect share_flipped(cushion, 60.4, 63.6) == 0.0
+}
+
+test "a sideways stroke flips green to red, and then red to green" {
+  var cushion = plain_cushion()
+  flipped = stroke(edit cushion, :finger, (30.0, 44.0), (80.0, 44.0)).backs
+  expect flipped > 150
+  expect stroke(edit cushion, :finger, (31.0, 44.0), (80.0, 44.0)).backs < flipped / 10
+}
+
+type Step = press(Bool, Tool, u8, u8) | drag(Bool, u8, u8) | release(Bool) | wait
+
+fn on_scene(x: u8, y: u8) -> Vector { Vector { x: F64(x) / 2.0, y: F64(y) / 2.5 } }
+
+test "whatever two hands do at once, the cushion settles when they let go" (steps: [Step; 12]) {
+  set_time_limit(120s)
+  var cushion = plain_cushion()
+  for step in steps {
+    touches: List<Touch> = match step {
+      :press(id, tool, x, y) => [:press(Int(id), tool, on_scene(x, y))]
+      :drag(id, x, y) => [:drag(Int(id), on_scene(x, y))]
+      :release(id) => [:release(Int(id))]
+      :wait => []
+    }
+
+    _ = advance(edit cushion, touches, 0.03)
+  }
+
+  expect advance(edit cushion, [:release(0), :release(1)], 0.0).hands.is_empty()
+  _ = settle(edit cushion)
+}
