@@ -14,15 +14,108 @@ body {
 
 main {
   display: grid;
-  grid-template-columns: 18rem minmax(0, 1fr);
-  align-items: center;
+  grid-template:
+    "title stage"
+    "panel stage"
+    / 17.5rem minmax(0, 1fr);
+  align-content: center;
+  gap: 1.5rem 1rem;
+  max-width: calc(120dvh + 27rem);
   min-height: 100dvh;
-  padding: 0 1rem 0 2rem;
+  margin-inline: auto;
+  padding: 0.5rem 1rem 0.5rem 2rem;
+}
+
+header {
+  grid-area: title;
+  align-self: end;
+}
+
+h1 {
+  font-size: 1.2rem;
+  font-weight: 400;
+  letter-spacing: 0.02em;
+}
+
+h1 em {
+  display: block;
+  color: #f3d894;
+  font-size: 2.7rem;
+  line-height: 1.15;
+  letter-spacing: -0.01em;
+}
+
+header p {
+  margin-top: 0.5rem;
+  color: var(--muted-foreground);
+}
+
+.panel {
+  grid-area: panel;
+  display: grid;
+  align-content: start;
+  gap: 1.25rem;
+}
+
+.panel button:not(.primary),
+.panel input {
+  border-color: rgb(255 255 255 / 0.16);
+  background-color: rgb(255 255 255 / 0.04);
+}
+
+.panel button:not(.primary):hover { background-color: rgb(255 255 255 / 0.1) }
+
+.panel button[aria-pressed="true"]:not(.primary) {
+  border-color: #e3b55b;
+  background-color: rgb(227 181 91 / 0.14);
+  color: #f3d894;
+}
+
+.tools {
+  display: grid;
+  grid-template-columns: repeat(3, 1fr);
+  gap: 0.5rem;
+}
+
+.tools button {
+  flex-direction: column;
+  gap: 0.3rem;
+  height: auto;
+  padding: 0.7rem 0;
+}
+
+.tools svg {
+  width: 1.6rem;
+  height: 1.6rem;
+  stroke-width: 1.5;
+}
+
+.counts {
+  display: grid;
+  grid-template-columns: repeat(3, 1fr);
+  text-align: center;
+}
+
+.counts div {
+  display: flex;
+  flex-direction: column-reverse;
+}
+
+.counts dt {
+  color: var(--muted-foreground);
+  font-size: 0.8rem;
+}
+
+.counts dd {
+  margin: 0;
+  font-size: 1.25rem;
+  font-variant-numeric: tabular-nums;
 }
 
 .stage {
+  grid-area: stage;
   position: relative;
-  justify-self: center;
+  place-self: center;
   width: min(100%, 120dvh);
   aspect-ratio: 110 / 88;
 }
@@ -33,6 +126,12 @@ main {
   inset: 0;
   width: 100%;
   height: 100%;
+}
+
+#sequins {
+  touch-action: none;
+  user-select: none;
+  -webkit-tap-highlight-color: transparent;
 }
 
 .stage > svg {

@@ -1,4 +1,5 @@
 import site
+import ./panel
 import ./stage { Stage }
 
 const config = site.Config { base: "./", wasm: ["site/src/cushion"] }
@@ -6,8 +7,13 @@ const config = site.Config { base: "./", wasm: ["site/src/cushion"] }
 view Page() {
   <main>
     <header>
-      <h1>"Flip Sequins"</h1>
+      <h1>"A Cushion of " <em>"Flip Sequins"</em></h1>
+      <p>"Stroke up to flip them over, and down to smooth them back."</p>
     </header>
     <Stage/>
+    <div class="panel">
+      <panel.Tools/>
+      <panel.Counts/>
+    </div>
   </main>
 }

@@ -1,5 +1,6 @@
 // The room that the sequins mirror. A sequin's tilt is the flat part of the direction that it
 // faces, and it's brightest at the tilt that reflects a light straight at the viewer.
+import ./pillow { scene }
 import ./raster { Sheen }
 import ./vector { Vector }
 
@@ -18,6 +19,18 @@ const bulbs = [
 
 // Each sequin is a little domed, so its edge is tilted this much further than its center.
 const doming = 0.06
+
+// The lamp drifts after the pointer, so that the glints move even before the cushion is touched.
+pub fn lamp_following(lamp: Vector, pointer: Vector?, seconds: F64) -> Vector {
+  at = pointer else return lamp
+  offset = Vector {
+    x: (at.x / scene.x).clamp(0.0, 1.0) - 0.5,
+    y: (at.y / scene.y).clamp(0.0, 1.0) - 0.5,
+  }
+
+  gap = usual_lamp + offset * 0.16 - lamp
+  if gap.length() < 0.001 { lamp } else { lamp + gap * min(6.0 * seconds, 1.0) }
+}
 
 fn glow(tilt: Vector, light: Vector, spread: F64) -> F64 {
   falloff = 1.0 / (1.0 + (tilt - light).dot(tilt - light) / (spread * spread))

@@ -104,7 +104,8 @@ fn jostle(seed: u8) {
   }
 
   _ = it.settle()
-  sequins = it.fabric.sequins
+  sequins = copy it.fabric.sequins
+  for _ in 0..5 { expect not it.tick().is_moving }
   for index, each in sequins {
     if each.lift == 0 or (threads[index].stiffness > 0.0 and each.lift >= on_edge) { continue }
     expect sequins.any(other => each.lies_on(other) and each.lift == resting_on(other.lift))

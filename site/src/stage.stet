@@ -1,24 +1,13 @@
 // The cushion as it's drawn on the page.
 import browser
-import ./cushion { Picture }
-import ./dyes
-import ./lighting
+import ./frames
 import ./pillow { scene }
+import ./play
+import ./vector { Vector }
 
-fn animate(canvas: HTMLCanvasElement) {
-  pen = canvas.get_context("2d") else return
-  width = (F64(canvas.client_width) * window.device_pixel_ratio).to_int_clamped(200, 2000)
-  show(pen, cushion.picture(cushion.sew(dyes.dye()), lighting.usual_lamp, width))
-}
-
-fn show(pen: CanvasRenderingContext2D, picture: Picture) {
-  if pen.canvas.width != picture.width or pen.canvas.height != picture.height {
-    pen.canvas.width = picture.width
-    pen.canvas.height = picture.height
-  }
-
-  bytes = Uint8ClampedArray(Uint32Array(picture.pixels).buffer)
-  pen.put_image_data(ImageData(bytes, picture.width), 0, 0)
+// An event gives pixels on the screen, and the scene may be drawn at any size.
+fn on_scene(event: PointerEvent) -> Vector {
+  Vector { x: event.x, y: event.y } * (scene.x / event.width)
 }
 
 pub view Stage() {
@@ -28,7 +17,20 @@ pub view Stage() {
     <svg class="velvet" viewBox="0 0 {scene.x} {scene.y}" aria-hidden="true">
       <polygon points={seam}/>
     </svg>
-    <canvas id="sequins" role="img" aria-label="The cushion" on.mount={animate(element)}></canvas>
+    <canvas
+      id="sequins"
+      role="img"
+      aria-label="The cushion"
+      on.mount={await frames.run(element)}
+      on.pointerdown={if event.button == 0 { play.press(event.id, on_scene(event)) }}
+      on.pointermove={
+        play.point_at(on_scene(event))
+        play.drag(event.id, on_scene(event))
+      }
+      on.pointerup={play.release(event.id)}
+      on.pointercancel={play.release(event.id)}
+      on.pointerleave={play.point_at(none)}
+    ></canvas>
     <svg class="cord" viewBox="0 0 {scene.x} {scene.y}" aria-hidden="true">
       <polygon class="core" points={seam}/>
       <polygon class="beads" points={seam}/>

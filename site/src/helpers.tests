@@ -1,0 +1,62 @@
+// Steps and questions for the page tests. Places on the cushion are in the scene's coordinates,
+// which run to 110 across and 88 down.
+import test_tabs { BrowserTab, css, open_blank_tab, wait }
+
+pub fn open_cushion(address: Str = "/") -> BrowserTab {
+  tab = open_blank_tab()
+  tab.resize(900, 640)
+  tab.add_touch_screen()
+  tab.set_frame_rate(15)
+  tab.set_reduced_motion(true)
+  tab.visit(address)
+  wait(300ms)
+  tab
+}
+
+pub fn pixels_per_unit(tab: BrowserTab) -> F64 { tab.bounding_box(css("#sequins")).width / 110.0 }
+
+pub fn move_to(tab: BrowserTab, x: F64, y: F64) {
+  scale = pixels_per_unit(tab)
+  tab.point_at(css("#sequins"), x * scale, y * scale)
+}
+
+// Presses and drags, and leaves the button down.
+pub fn drag(tab: BrowserTab, from: (F64, F64), to: (F64, F64)) {
+  move_to(tab, from.0, from.1)
+  tab.pointer_down()
+  for step in 1..=4 {
+    share = F64(step) / 4.0
+    move_to(tab, from.0 + (to.0 - from.0) * share, from.1 + (to.1 - from.1) * share)
+    wait(100ms)
+  }
+}
+
+pub fn stroke(tab: BrowserTab, from: (F64, F64), to: (F64, F64)) {
+  drag(tab, from, to)
+  tab.pointer_up()
+  wait(1s)
+}
+
+// The numbers of fronts, sequins on edge and backs that the page shows.
+pub fn counts(tab: BrowserTab) -> List<Int> {
+  tab.texts(css(".counts dd")).map(text => text.replace(",", "").to_int() else -1)
+}
+
+// The red, green and blue of a few pixels round a place, added up, since any one may be a shadow or
+// a glint.
+pub fn shade_at(tab: BrowserTab, x: F64, y: F64) -> (Int, Int, Int) {
+  scale = pixels_per_unit(tab)
+  near = [(0.0, 0.0), (-0.7, 0.4), (0.7, -0.4), (0.3, 1.3), (-0.3, -1.3)].map(((dx, dy)) => {
+    tab.color_at(css("#sequins"), (x + dx) * scale, (y + dy) * scale)
+  })
+
+  (near.sum(pixel => pixel.r), near.sum(pixel => pixel.g), near.sum(pixel => pixel.b))
+}
+
+pub type Hue = green | red | yellow | blue
+
+pub fn hue_at(tab: BrowserTab, x: F64, y: F64) -> Hue {
+  (red, green, blue) = shade_at(tab, x, y)
+  if blue > max(red, green) { return :blue }
+  if green > red { :green } else if 3 * (green - blue) > red - blue { :yellow } else { :red }
+}

@@ -1,0 +1,43 @@
+// The controls beside the cushion.
+import icons { Icon }
+import ./frames
+import ./hand { Tool }
+import ./play
+
+pub view Tools() {
+  <div class="tools" role="group" aria-label="Stroke with">
+    for tool in Tool.all {
+      <button aria-pressed={tool == play.tool} on.click={play.choose_tool(tool)}>
+        match tool {
+          :finger => <Icon name={icons.pointer}/>
+          :comb => <CombIcon/>
+          :palm => <Icon name={icons.hand}/>
+        }
+        {tool.label}
+      </button>
+    }
+  </div>
+}
+
+view CombIcon() {
+  <svg
+    viewBox="0 0 24 24"
+    fill="none"
+    stroke="currentColor"
+    stroke-width="2"
+    stroke-linecap="round"
+    aria-hidden="true"
+  >
+    <path d="M2 18V9a3 3 0 0 1 3-3h14a3 3 0 0 1 3 3v9M2 10h20M6 10v8M10 10v8M14 10v8M18 10v8"/>
+  </svg>
+}
+
+pub view Counts() {
+  tally = frames.tally
+
+  <dl class="counts">
+    <div><dt>"green"</dt><dd>{tally.fronts.with_commas()}</dd></div>
+    <div><dt>"on edge"</dt><dd>{tally.on_edge.with_commas()}</dd></div>
+    <div><dt>"red"</dt><dd>{tally.backs.with_commas()}</dd></div>
+  </dl>
+}

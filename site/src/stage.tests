@@ -1,0 +1,76 @@
+import test_tabs { css, wait }
+import ./helpers { counts, drag, hue_at, move_to, open_cushion, pixels_per_unit, stroke }
+
+with test_tabs
+
+const untouched: List<Int> = [4428, 0, 0]
+
+test "a stroke up turns its track red, and a palm smooths it back" {
+  tab = open_cushion()
+  expect counts(tab) == untouched and hue_at(tab, 30.0, 35.0) == :green
+
+  stroke(tab, (30.0, 50.0), (30.0, 20.0))
+  expect hue_at(tab, 30.0, 35.0) == :red
+  expect [(40.0, 35.0), (30.0, 60.0), (80.0, 35.0)].all(((x, y)) => hue_at(tab, x, y) == :green)
+
+  // The track is about 7.5 by 33, and there's a sequin to every 2.25 square units.
+  expect 90 < counts(tab)[2] < 130 and counts(tab)[1] > 0 and counts(tab).sum() == 4428
+
+  tab.click("Palm")
+  stroke(tab, (30.0, 6.0), (30.0, 70.0))
+  expect counts(tab) == untouched and hue_at(tab, 30.0, 35.0) == :green
+}
+
+test "the comb leaves stripes" {
+  tab = open_cushion()
+  tab.click("Comb")
+  expect tab.texts(css(".tools [aria-pressed=true]")) == ["Comb"]
+  stroke(tab, (55.0, 60.0), (55.0, 25.0))
+  expect [51.5, 55.0, 58.5, 62.0, 65.5].map(x => hue_at(tab, x, 42.0))
+    == [:red, :green, :red, :green, :red]
+}
+
+test "hovering, clicking and the right button flip nothing" {
+  tab = open_cushion()
+  move_to(tab, 50.0, 60.0)
+  tab.click(css("#sequins"))
+  tab.right_click(css("#sequins"))
+  move_to(tab, 50.0, 20.0)
+  wait(1s)
+  expect counts(tab) == untouched
+}
+
+test "a stroke can run off the cushion, and ends when it's let go there" {
+  tab = open_cushion()
+  stroke(tab, (30.0, 30.0), (-20.0, 5.0))
+  flipped = counts(tab)
+  expect flipped[2] > 50
+  move_to(tab, 80.0, 70.0)
+  move_to(tab, 80.0, 20.0)
+  wait(1s)
+  expect counts(tab) == flipped
+}
+
+test "changing tools in the middle of a stroke leaves that stroke as it was" {
+  tab = open_cushion()
+  drag(tab, (55.0, 70.0), (55.0, 50.0))
+  tab.press_in("Palm", "enter")
+  move_to(tab, 55.0, 20.0)
+  tab.pointer_up()
+  wait(1s)
+  expect (hue_at(tab, 55.0, 30.0), hue_at(tab, 63.0, 30.0)) == (:red, :green)
+}
+
+test "two fingers each leave their own track" {
+  tab = open_cushion()
+  (canvas, unit) = (css("#sequins"), pixels_per_unit(tab))
+  tab.finger_down(canvas, 30.0 * unit, 65.0 * unit, finger: 1)
+  tab.finger_down(canvas, 80.0 * unit, 65.0 * unit, finger: 2)
+  tab.finger_move(canvas, 30.0 * unit, 45.0 * unit, finger: 1)
+  tab.finger_up(finger: 1)
+  tab.finger_move(canvas, 80.0 * unit, 20.0 * unit, finger: 2)
+  tab.finger_up(finger: 2)
+  wait(1s)
+  expect [30.0, 55.0, 80.0].map(x => hue_at(tab, x, 55.0)) == [:red, :green, :red]
+  expect [30.0, 55.0, 80.0].map(x => hue_at(tab, x, 30.0)) == [:green, :green, :red]
+}
