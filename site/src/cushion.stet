@@ -9,11 +9,13 @@ import ./pose { Quirk }
 import ./raster { Raster }
 import ./sequin { Colors, Face }
 import ./stitches { count }
+import ./stuffing { Stuffing }
 import ./vector { Vector }
 
 pub unique type Cushion {
   fabric: Fabric,
   motion: Motion,
+  stuffing: Stuffing,
   seats: List<Seat>,
   quirks: List<Quirk>,
   hands: Map<Int, Hand> = Map(),
@@ -35,6 +37,7 @@ export fn sew(colors: [Colors]) -> Cushion {
   Cushion {
     fabric: Fabric(colors),
     motion: Motion(List.filled_by(count, _ => Thread.random(edit rng))),
+    stuffing: Stuffing(count),
     seats: pillow.seats(),
     quirks: List.filled_by(count, _ => Quirk.random(edit rng)),
   }
@@ -55,7 +58,8 @@ export fn advance(edit cushion: Cushion, touches: [Touch], seconds: F64) -> Repo
     cushion.spare_ticks -= 1.0
   }
 
-  Report { is_moving: stir.is_moving, tally: cushion.fabric.tally(), hands }
+  is_springing = cushion.stuffing.advance(cushion.seats, hands, seconds)
+  Report { is_moving: stir.is_moving or is_springing, tally: cushion.fabric.tally(), hands }
 }
 
 fn Cushion.feel(edit self, touch: Touch) {
@@ -103,7 +107,8 @@ export fn picture(cushion: Cushion, lamp: Vector, width: Int) -> Picture {
   sequins = cushion.fabric.sequins
   var raster = Raster(width, height, scale)
   for index in layers.from_the_top(sequins) {
-    raster.add_beneath(pose.disk(sequins[index], cushion.seats[index], cushion.quirks[index], lamp))
+    (seat, dent) = (cushion.seats[index], cushion.stuffing.dent(index))
+    raster.add_beneath(pose.disk(sequins[index], seat, dent, cushion.quirks[index], lamp))
   }
 
   Picture { width, height, pixels: raster.into_pixels() }

@@ -8,8 +8,8 @@ import ./stitches { count, stitch_at }
 // Each side shades from one color to another across the cushion.
 pub data Ombre { from: Color, to: Color }
 
-const greens = Ombre { from: hex(0x22c83c), to: hex(0x00b06e) }
-const reds = Ombre { from: hex(0xf51e28), to: hex(0xe10a50) }
+const greens = Ombre { from: hex(0x1cb83c), to: hex(0x00a468) }
+const reds = Ombre { from: hex(0xff2a2a), to: hex(0xf51450) }
 
 // Gives each sequin its own two colors, since no two come out of the dye quite alike.
 pub fn dye() -> List<Colors> {

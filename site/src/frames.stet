@@ -27,7 +27,7 @@ pub fn run(canvas: HTMLCanvasElement) {
     lamp = moved_lamp
     if was_moving or is_moving {
       report = cushion.advance(edit sewn, touches, seconds)
-      is_moving = is_moving or report.is_moving or not report.hands.is_empty()
+      is_moving = is_moving or report.is_moving
       @tally = report.tally
     }
 

@@ -4,10 +4,11 @@ import ./vector { Vector }
 
 // A tool touches with a row of round pads. `grip` is how many degrees it turns a sequin for each
 // unit that it's dragged over it.
-pub table Tool | label: Str | pads: Int | pad_radius: F64 | grip: F64 {
-  finger       | "Finger"   | 1         | 4.6             | 52.0
-  comb         | "Comb"     | 6         | 1.8             | 125.0
-  palm         | "Palm"     | 1         | 12.5            | 34.0
+pub table Tool | label: Str | pads: Int | pad_radius: F64 | grip: F64 | dent_radius: F64
+    | dent_depth: F64 {
+  finger | "Finger" | 1 | 4.6  | 52.0  | 28.0 | 4.6
+  comb   | "Comb"   | 6 | 1.8  | 125.0 | 20.0 | 3.2
+  palm   | "Palm"   | 1 | 12.5 | 34.0  | 46.0 | 9.0
 }
 
 pub const tooth_spacing = 7.0

@@ -7,7 +7,9 @@ import ./vector { Vector }
 // The tilt at which a sequin mirrors the lamp, when nobody has moved that.
 pub const usual_lamp = Vector { x: -0.14, y: -0.17 }
 
-const window = Vector { x: 0.5, y: 0.22 }
+// One window is to the right. The others are above and below, where a turning sequin flashes in
+// them.
+const windows = [Vector { x: 0.5, y: 0.2 }, Vector { x: 0.1, y: -0.8 }, Vector { x: -0.1, y: 0.76 }]
 
 // Small lights hang round the lamp and move with it, so that no part of the cushion is dull.
 const bulbs = [
@@ -38,10 +40,11 @@ fn glow(tilt: Vector, light: Vector, spread: F64) -> F64 {
 }
 
 pub fn brightness(tilt: Vector, lamp: Vector) -> F64 {
-  soft =
-    0.72 * glow(tilt, lamp, 0.6) + 0.5 * glow(tilt, lamp, 0.15) + 0.5 * glow(tilt, window, 0.24)
-  sharp = 2.4 * glow(tilt, lamp, 0.045) + bulbs.sum(bulb => 1.8 * glow(tilt, lamp + bulb, 0.028))
-  0.24 + soft + sharp
+  soft = 0.66 * glow(tilt, lamp, 0.6)
+    + 0.45 * glow(tilt, lamp, 0.15)
+    + windows.sum(window => 0.48 * glow(tilt, window, 0.26))
+  sharp = 2.4 * glow(tilt, lamp, 0.045) + bulbs.sum(bulb => 2.0 * glow(tilt, lamp + bulb, 0.03))
+  0.27 + soft + sharp
 }
 
 // `across` and `along` are the disk's own axes, and `exposure` is the share of light that reaches
@@ -56,5 +59,9 @@ pub fn sheen(tilt: Vector, across: Vector, along: Vector, lamp: Vector, exposure
   toward_lamp = lamp - tilt
   rim = Vector { x: across.dot(toward_lamp), y: along.dot(toward_lamp) }
     * (0.55 / (toward_lamp.length() + 0.1))
-  Sheen { level: level * exposure, slope: slope * exposure, rim: rim * exposure }
+  Sheen {
+    level: level * exposure,
+    slope: slope.limited_to(0.45 * level) * exposure,
+    rim: rim * exposure,
+  }
 }

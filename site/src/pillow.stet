@@ -13,6 +13,9 @@ const thickness = 15.0
 // A stitch's place on the cushion. `across` and `down` are where a unit of cloth runs from there.
 pub data Seat { position: Vector3, across: Vector3, down: Vector3 }
 
+// How much the cushion gives here, from 0 at the seam to 1 where it's well stuffed.
+pub fn Seat.softness(self) -> F64 { (2.0 * @position.z / thickness - 0.6).clamp(0.0, 1.0) }
+
 pub fn seats() -> List<Seat> { List.filled_by(count, index => seat_of(index)) }
 
 fn seat_of(index: Index) -> Seat {
@@ -44,7 +47,7 @@ fn surface(place: Vector) -> Vector3 {
 
 // The stuffing draws the sides in, which leaves the corners sticking out.
 fn spread(toward_seam: F64, along: F64) -> F64 {
-  1.04 + toward_seam.powi(2) * (0.05 * along.powi(4) - 0.008 * along.powi(2))
+  1.025 + toward_seam.powi(2) * (0.03 * along.powi(2) + 0.04 * along.powi(4))
 }
 
 // The cloth slopes away toward the seams, so from above it seems to crowd there.

@@ -5,6 +5,7 @@ import ./pillow { Seat }
 import ./raster { Disk, Ellipse }
 import ./sequin { Sequin, upright }
 import ./stitches { hole_offset }
+import ./stuffing { Dent }
 import ./vector { Vector, Vector3 }
 
 // No sequin hangs quite true, and that's what makes them glitter one by one. `twist` turns it on
@@ -24,7 +25,8 @@ const radius = 1.05
 // The least width that a sequin on edge is drawn with.
 const half_thickness = 0.17
 
-pub fn disk(sequin: Sequin, seat: Seat, quirk: Quirk, lamp: Vector) -> Disk {
+pub fn disk(sequin: Sequin, undented: Seat, dent: Dent, quirk: Quirk, lamp: Vector) -> Disk {
+  seat = dented(undented, dent)
   outward = seat.across.cross(seat.down).unit()
   degrees = resting_degrees + F64(sequin.lift) * (1.0 - resting_degrees / F64(upright))
   (rise, run) = (degrees.to_radians().sin(), degrees.to_radians().cos())
@@ -37,7 +39,7 @@ pub fn disk(sequin: Sequin, seat: Seat, quirk: Quirk, lamp: Vector) -> Disk {
 
   facing = outward * run - seat.down.unit() * (lean * rise)
   tilt = facing.flat() + quirk.skew * lean
-  exposure = 0.45 + 0.55 * outward.z * outward.z
+  exposure = (0.36 + 0.68 * outward.z * outward.z) * (1.0 - 0.035 * dent.depth)
   var sheen = lighting.sheen(tilt, across, down * lean, lamp, exposure)
 
   // The cut edge of a sequin that stands up catches the light from any side.
@@ -46,5 +48,15 @@ pub fn disk(sequin: Sequin, seat: Seat, quirk: Quirk, lamp: Vector) -> Disk {
     shape: Ellipse { center, across: across * radius, along: along * radius },
     color: if sequin.face == :front { sequin.colors.front } else { sequin.colors.back },
     sheen,
+  }
+}
+
+// A dent tilts the cloth, and draws it in toward the hand.
+fn dented(seat: Seat, dent: Dent) -> Seat {
+  pull = dent.slope * 2.2
+  Seat {
+    position: seat.position + Vector3 { x: pull.x, y: pull.y, z: -dent.depth },
+    across: seat.across - Vector3 { z: dent.slope.x },
+    down: seat.down - Vector3 { z: dent.slope.y },
   }
 }

@@ -1,5 +1,5 @@
 import test_tabs { css, wait }
-import ./helpers { counts, drag, hue_at, move_to, open_cushion, pixels_per_unit, stroke }
+import ./helpers { counts, drag, hue_at, move_to, open_cushion, pixels_per_unit, shade_at, stroke }
 
 with test_tabs
 
@@ -38,6 +38,22 @@ test "hovering, clicking and the right button flip nothing" {
   move_to(tab, 50.0, 20.0)
   wait(1s)
   expect counts(tab) == untouched
+}
+
+test "pressing moves the light round the finger, until it's let go" {
+  tab = open_cushion()
+  move_to(tab, 50.0, 40.0)
+  wait(2s)
+  (near, far) = (shade_at(tab, 42.0, 32.0), shade_at(tab, 90.0, 70.0))
+
+  // That side of the dent is turned away from the lamp.
+  tab.pointer_down()
+  wait(2s)
+  expect shade_at(tab, 42.0, 32.0).1 < near.1 - 100 and shade_at(tab, 90.0, 70.0) == far
+
+  tab.pointer_up()
+  wait(2s)
+  expect (shade_at(tab, 42.0, 32.0).1 - near.1).abs() < 10 and counts(tab) == untouched
 }
 
 test "a stroke can run off the cushion, and ends when it's let go there" {

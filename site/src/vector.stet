@@ -6,6 +6,10 @@ pub fn Vector.dot(self, other: Vector) -> F64 { @x * other.x + @y * other.y }
 pub fn Vector.cross(self, other: Vector) -> F64 { @x * other.y - @y * other.x }
 pub fn Vector.length(self) -> F64 { @dot(self).sqrt() }
 
+pub fn Vector.limited_to(self, length: F64) -> Vector {
+  if @length() > length { self * (length / @length()) } else { self }
+}
+
 // The same with a height, which points out of the picture.
 pub data Vector3 { x: F64 = 0.0, y: F64 = 0.0, z: F64 = 0.0 }
 pub Vector3 is vector
