@@ -8,6 +8,9 @@
   --font-heading: "Iowan Old Style", "Palatino Linotype", Palatino, Georgia, serif;
 }
 
+/* The sparks' canvas reaches past the cushion, and mustn't make the page scroll. */
+.room { overflow: clip }
+
 body {
   background: radial-gradient(ellipse 75% 85% at 58% 42%, #3a2a35, #1d141c 60%, #110c11) fixed;
 }
@@ -136,6 +139,14 @@ header p {
 
 .stage > svg {
   overflow: visible;
+  pointer-events: none;
+}
+
+#sparks {
+  position: absolute;
+  inset: -10%;
+  width: 120%;
+  height: 120%;
   pointer-events: none;
 }
 

@@ -5,15 +5,17 @@ import ./stage { Stage }
 const config = site.Config { base: "./", wasm: ["site/src/cushion"] }
 
 view Page() {
-  <main>
-    <header>
-      <h1>"A Cushion of " <em>"Flip Sequins"</em></h1>
-      <p>"Stroke up to flip them over, and down to smooth them back."</p>
-    </header>
-    <Stage/>
-    <div class="panel">
-      <panel.Tools/>
-      <panel.Counts/>
-    </div>
-  </main>
+  <div class="room">
+    <main>
+      <header>
+        <h1>"A Cushion of " <em>"Flip Sequins"</em></h1>
+        <p>"Stroke up to flip them over, and down to smooth them back."</p>
+      </header>
+      <Stage/>
+      <div class="panel">
+        <panel.Tools/>
+        <panel.Counts/>
+      </div>
+    </main>
+  </div>
 }

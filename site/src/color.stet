@@ -1,6 +1,8 @@
 // The standard Color has a private field, so it couldn't be passed to the Wasm that paints.
 pub data Color { red: u8, green: u8, blue: u8 }
 
+pub const white = hex(0xffffff)
+
 // Reads a color that's written as in CSS, such as 0xff8800.
 pub fn hex(code: u32) -> Color {
   Color { red: u8.wrap(code >> 16), green: u8.wrap(code >> 8), blue: u8.wrap(code) }

@@ -1,5 +1,6 @@
 // The whole cushion. The page runs this module as Wasm, and holds the cushion by a handle.
 import random
+import ./color { Color }
 import ./fabric { Fabric, Tally }
 import ./hand { Hand, Tool }
 import ./layers
@@ -8,7 +9,7 @@ import ./pillow { Seat }
 import ./pose { Quirk }
 import ./raster { Raster }
 import ./sequin { Colors, Face }
-import ./stitches { count }
+import ./stitches { Index, count }
 import ./stuffing { Stuffing }
 import ./vector { Vector }
 
@@ -29,8 +30,11 @@ pub type Touch =
   | drag(id: Int, to: Vector)
   | release(id: Int)
 
+// A sequin that has just gone over, and the side that it now shows.
+pub data Flip { at: Vector, face: Face, color: Color }
+
 // How things stand after a frame.
-pub data Report { is_moving: Bool, tally: Tally, hands: List<Hand> }
+pub data Report { is_moving: Bool, tally: Tally, hands: List<Hand>, flips: List<Flip> }
 
 export fn sew(colors: [Colors]) -> Cushion {
   var rng = random.new(2)
@@ -59,7 +63,17 @@ export fn advance(edit cushion: Cushion, touches: [Touch], seconds: F64) -> Repo
   }
 
   is_springing = cushion.stuffing.advance(cushion.seats, hands, seconds)
-  Report { is_moving: stir.is_moving or is_springing, tally: cushion.fabric.tally(), hands }
+  Report {
+    is_moving: stir.is_moving or is_springing,
+    tally: cushion.fabric.tally(),
+    hands,
+    flips: stir.flipped.map(index => cushion.flip_of(index)),
+  }
+}
+
+fn Cushion.flip_of(self, index: Index) -> Flip {
+  flipped = @fabric.sequins[index]
+  Flip { at: @seats[index].position.flat(), face: flipped.face, color: flipped.color() }
 }
 
 fn Cushion.feel(edit self, touch: Touch) {
@@ -99,17 +113,28 @@ fn Cushion.face_near(self, point: Vector) -> Face {
   @fabric.sequins[nearest].face
 }
 
-pub data Picture { width: Int, height: Int, pixels: List<u32> }
+const dazzling = 1.8
+
+// A sequin that's dazzling enough to be given a star. Its strength runs from 0 to 1.
+pub data Glint { at: Vector, strength: F64 }
+
+pub data Picture { width: Int, height: Int, pixels: List<u32>, glints: List<Glint> }
 
 export fn picture(cushion: Cushion, lamp: Vector, width: Int) -> Picture {
   scale = F64(width) / pillow.scene.x
   height = (pillow.scene.y * scale).round().to_int_clamped()
   sequins = cushion.fabric.sequins
-  var raster = Raster(width, height, scale)
+  var raster = Raster(width, height, scale), glints = List<Glint>()
   for index in layers.from_the_top(sequins) {
     (seat, dent) = (cushion.seats[index], cushion.stuffing.dent(index))
-    raster.add_beneath(pose.disk(sequins[index], seat, dent, cushion.quirks[index], lamp))
+    disk = pose.disk(sequins[index], seat, dent, cushion.quirks[index], lamp)
+    raster.add_beneath(disk)
+    if disk.sheen.level > dazzling {
+      // The tip is the part that isn't hidden under other sequins.
+      at = disk.shape.center + disk.shape.along * 0.4
+      glints.push(Glint { at, strength: min((disk.sheen.level - dazzling) / 1.1, 1.0) })
+    }
   }
 
-  Picture { width, height, pixels: raster.into_pixels() }
+  Picture { width, height, pixels: raster.into_pixels(), glints }
 }

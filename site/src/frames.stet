@@ -1,19 +1,34 @@
 // The frame loop, which moves the cushion on and paints it.
 import browser
-import ./cushion { Picture }
+import ./cushion { Cushion, Flip, Glint, Picture, Report }
 import ./dyes
 import ./fabric { Tally }
 import ./lighting
 import ./play
 import ./resolution { Resolution }
+import ./sparks { Sparks }
+import ./starlight { Starlight }
 import ./stitches
+import ./vector { Vector }
 
 pub var tally = Tally { fronts: stitches.count }
 
-pub fn run(canvas: HTMLCanvasElement) {
-  pen = canvas.get_context("2d") else return
-  var sewn = cushion.sew(dyes.dye()), resolution = Resolution(), lamp = lighting.usual_lamp
-  var was_moving = true, last_frame = await Window.next_frame()
+// What the loop keeps from one frame to the next.
+type Display {
+  cushion: Cushion,
+  lamp: Vector = lighting.usual_lamp,
+  resolution: Resolution = Resolution(),
+  glints: List<Glint> = [],
+  is_moving: Bool = true,
+  is_painted: Bool = false,
+}
+
+task run {
+  await next_draw()
+  pen = pen_of("canvas#sequins") else return
+  starlight = Starlight(pen_of("canvas#sparks") else return)
+  var display = Display { cushion: cushion.sew(dyes.dye()) }, sparks = Sparks()
+  var last_frame = await Window.next_frame()
   loop {
     now = await Window.next_frame()
 
@@ -21,26 +36,54 @@ pub fn run(canvas: HTMLCanvasElement) {
     seconds = (now - last_frame).clamp(0.0, 100.0) / 1000.0
     last_frame = now
 
-    touches = play.take_touches()
-    moved_lamp = lighting.lamp_following(lamp, play.pointer, seconds)
-    var is_moving = moved_lamp != lamp or not touches.is_empty()
-    lamp = moved_lamp
-    if was_moving or is_moving {
-      report = cushion.advance(edit sewn, touches, seconds)
-      is_moving = is_moving or report.is_moving
+    var flips = List<Flip>()
+    if display.advance(seconds) is some(report) {
       @tally = report.tally
+      flips = report.flips
     }
 
-    sharp = (F64(canvas.client_width) * window.device_pixel_ratio).round().to_int_clamped()
-    width = resolution.width(sharp, is_moving)
-    if was_moving or is_moving or width != canvas.width {
-      started = window.performance.now()
-      show(pen, cushion.picture(sewn, lamp, width))
-      resolution.record(width, window.performance.now() - started)
+    display.paint(pen)
+    if play.prefers_calm() {
+      starlight.draw(display.glints, [], 0.0)
+    } else {
+      sparks.advance(flips, seconds)
+      starlight.draw(display.glints, sparks.flying, now / 1000.0)
     }
-
-    was_moving = is_moving
   }
+}
+
+fn pen_of(selector: Str) -> CanvasRenderingContext2D? {
+  (try (try document.query_selector(selector)).as<HTMLCanvasElement>()).get_context("2d")
+}
+
+// Returns none if the cushion is at rest, and nothing has disturbed it.
+fn Display.advance(edit self, seconds: F64) -> Report? {
+  touches = play.take_touches()
+  lamp = lighting.lamp_following(@lamp, play.pointer, seconds)
+  is_disturbed = lamp != @lamp or not touches.is_empty()
+  if not is_disturbed and not @is_moving { return none }
+
+  report = cushion.advance(edit @cushion, touches, seconds)
+  @lamp = lamp
+  @is_moving = is_disturbed or report.is_moving
+  @is_painted = false
+  report
+}
+
+fn Display.paint(edit self, pen: CanvasRenderingContext2D) {
+  sharp = (F64(pen.canvas.client_width) * window.device_pixel_ratio).round().to_int_clamped()
+  width = @resolution.width(sharp, @is_moving)
+  if @is_painted and width == pen.canvas.width { return }
+
+  started = window.performance.now()
+  picture = cushion.picture(@cushion, @lamp, width)
+  show(pen, picture)
+  if @is_moving {
+    @resolution.record(width, window.performance.now() - started)
+  }
+
+  @glints = picture.glints
+  @is_painted = true
 }
 
 fn show(pen: CanvasRenderingContext2D, picture: Picture) {

@@ -2,12 +2,12 @@
 // which run to 110 across and 88 down.
 import test_tabs { BrowserTab, css, open_blank_tab, wait }
 
-pub fn open_cushion(address: Str = "/") -> BrowserTab {
+pub fn open_cushion(address: Str = "/", is_calm: Bool = true) -> BrowserTab {
   tab = open_blank_tab()
   tab.resize(900, 640)
   tab.add_touch_screen()
   tab.set_frame_rate(15)
-  tab.set_reduced_motion(true)
+  tab.set_reduced_motion(is_calm)
   tab.visit(address)
   wait(300ms)
   tab

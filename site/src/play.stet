@@ -13,6 +13,8 @@ var held_ids = Set<Int>()
 // The frame loop owns the cushion, so touches wait here for the next frame.
 var touches = List<Touch>()
 
+pub fn prefers_calm() -> Bool { Window.matches_media("(prefers-reduced-motion: reduce)") }
+
 pub fn choose_tool(chosen: Tool) { @tool = chosen }
 
 pub fn press(id: Int, at: Vector) {

@@ -46,7 +46,7 @@ pub fn disk(sequin: Sequin, undented: Seat, dent: Dent, quirk: Quirk, lamp: Vect
   sheen.level += 1.1 * rise.powi(24)
   Disk {
     shape: Ellipse { center, across: across * radius, along: along * radius },
-    color: if sequin.face == :front { sequin.colors.front } else { sequin.colors.back },
+    color: sequin.color(),
     sheen,
   }
 }

@@ -26,6 +26,10 @@ pub data Sequin {
   layer: Int = 0,
 }
 
+pub fn Sequin.color(self) -> Color {
+  if @face == :front { @colors.front } else { @colors.back }
+}
+
 fn Sequin.leans_toward(self, other: Sequin) -> Bool {
   match @face {
     :front => other.stitch.row > @stitch.row

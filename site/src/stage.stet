@@ -1,6 +1,4 @@
 // The cushion as it's drawn on the page.
-import browser
-import ./frames
 import ./pillow { scene }
 import ./play
 import ./vector { Vector }
@@ -21,7 +19,6 @@ pub view Stage() {
       id="sequins"
       role="img"
       aria-label="The cushion"
-      on.mount={await frames.run(element)}
       on.pointerdown={if event.button == 0 { play.press(event.id, on_scene(event)) }}
       on.pointermove={
         play.point_at(on_scene(event))
@@ -36,5 +33,6 @@ pub view Stage() {
       <polygon class="beads" points={seam}/>
       <polygon class="shine" points={seam}/>
     </svg>
+    <canvas id="sparks" aria-hidden="true"></canvas>
   </div>
 }

@@ -1,4 +1,4 @@
-import test_tabs { css, wait }
+import test_tabs { BrowserTab, css, wait }
 import ./helpers { counts, drag, hue_at, move_to, open_cushion, pixels_per_unit, shade_at, stroke }
 
 with test_tabs
@@ -89,4 +89,25 @@ test "two fingers each leave their own track" {
   wait(1s)
   expect [30.0, 55.0, 80.0].map(x => hue_at(tab, x, 55.0)) == [:red, :green, :red]
   expect [30.0, 55.0, 80.0].map(x => hue_at(tab, x, 30.0)) == [:green, :green, :red]
+}
+
+// How many pixels are lit along a line through the lower right of the cushion, where nothing
+// glints.
+fn sparks_seen(tab: BrowserTab) -> Int {
+  unit = pixels_per_unit(tab)
+  xs = List.filled_by(30, step => (11.0 + 76.0 + 0.6 * F64(step)) * unit)
+  xs.count(x => tab.color_at(css("#sparks"), x, (8.8 + 76.0) * unit).a > 0)
+}
+
+test "flipping throws sparks that soon fade, unless the person asks for less motion" {
+  for is_calm in [false, true] {
+    tab = open_cushion(is_calm: is_calm)
+    tab.click("Palm")
+    drag(tab, (70.0, 76.0), (100.0, 76.0))
+    expect (sparks_seen(tab) == 0) == is_calm
+    tab.pointer_up()
+    wait(2s)
+    expect sparks_seen(tab) == 0
+    tab.close()
+  }
 }

@@ -1,0 +1,23 @@
+import ./color { hex }
+import ./sequin { Face }
+
+fn flips(face: Face) -> List<Flip> {
+  List.filled(50, Flip { at: Vector {}, face, color: hex(0xff0000) })
+}
+
+test "sparks fly the way that the sequins swung, and are gone in a second" {
+  for (face, sign) in [(Face.back, -1.0), (Face.front, 1.0)] {
+    var sparks = Sparks()
+    for _ in 0..10 { sparks.advance(flips(face), 0.02) }
+    expect sparks.flying.sum(spark => spark.at.y) * sign > 0.0
+    expect sparks.flying.all(spark => 0.0 <= spark.brightness() <= 1.0)
+    sparks.advance([], 1.0)
+    expect sparks.flying.is_empty()
+  }
+}
+
+test "there's a limit to the sparks, however many sequins flip" {
+  var sparks = Sparks()
+  for _ in 0..100 { sparks.advance(flips(:back), 0.001) }
+  expect sparks.flying.size == 160
+}
