@@ -132,6 +132,7 @@ header p {
 }
 
 #sequins {
+  cursor: none;
   touch-action: none;
   user-select: none;
   -webkit-tap-highlight-color: transparent;
@@ -166,3 +167,26 @@ header p {
 .cord .core { stroke: #1c1208; stroke-width: 1.4; stroke-dasharray: none }
 .cord .beads { stroke: #8f6a2c; stroke-width: 0.95 }
 .cord .shine { stroke: #f3d894; stroke-width: 0.36; translate: -0.14px -0.17px }
+
+/* The tools are seen through, since the sequins beneath them are the point. */
+.hand {
+  fill: rgb(255 255 255 / 0.16);
+  stroke: rgb(255 255 255 / 0.85);
+  stroke-width: 0.24;
+  stroke-linecap: round;
+  stroke-linejoin: round;
+}
+
+.hand.down {
+  fill: rgb(255 255 255 / 0.06);
+  stroke: rgb(255 255 255 / 0.55);
+}
+
+.hand.comb {
+  fill: rgb(244 226 190 / 0.92);
+  stroke: rgb(90 58 20 / 0.7);
+  stroke-width: 0.14;
+}
+
+.hand.comb.down { fill-opacity: 0.62 }
+.hand .shine { stroke: white; stroke-width: 0.4 }

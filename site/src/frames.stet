@@ -3,6 +3,7 @@ import browser
 import ./cushion { Cushion, Flip, Glint, Picture, Report }
 import ./dyes
 import ./fabric { Tally }
+import ./hand { Hand }
 import ./lighting
 import ./play
 import ./resolution { Resolution }
@@ -12,6 +13,9 @@ import ./stitches
 import ./vector { Vector }
 
 pub var tally = Tally { fronts: stitches.count }
+
+// The hands that are pressed on the cushion.
+pub var hands = List<Hand>()
 
 // What the loop keeps from one frame to the next.
 type Display {
@@ -39,6 +43,7 @@ task run {
     var flips = List<Flip>()
     if display.advance(seconds) is some(report) {
       @tally = report.tally
+      @hands = report.hands
       flips = report.flips
     }
 

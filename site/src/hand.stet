@@ -61,6 +61,6 @@ pub fn Hand.slide(edit self, step: Vector, beneath: Face) {
 // A comb swings round to stay square to its stroke, by the shorter way.
 fn Hand.turn_across_course(edit self, distance: F64) {
   square = Vector { x: -@course.y, y: @course.x }
-  turned = @axis + square * (distance / 3.0).copysign(square.dot(@axis))
+  turned = @axis + square * (distance / 7.0).copysign(square.dot(@axis))
   @axis = turned / turned.length()
 }

@@ -36,6 +36,6 @@ test "a comb touches with its six teeth, and not between or beyond them" {
 }
 
 test "a comb turns square to its stroke" {
-  expect stroked(:comb, [right]).axis.x.abs() < 0.05
+  expect stroked(:comb, [right, right, right]).axis.x.abs() < 0.05
   expect stroked(:comb, [up, down]).axis == Vector { x: 1.0 }
 }

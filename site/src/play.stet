@@ -1,6 +1,6 @@
 // What the person is doing to the cushion.
 import ./cushion { Touch }
-import ./hand { Tool }
+import ./hand { Hand, Tool }
 import ./vector { Vector }
 
 pub var tool = Tool.finger
@@ -9,6 +9,13 @@ pub var tool = Tool.finger
 pub var pointer: Vector? = none
 
 var held_ids = Set<Int>()
+
+// The tool follows the pointer while it isn't pressed.
+pub live hovering = if @held_ids.is_empty() {
+  @pointer.map(at => Hand { tool: @tool, at })
+} else {
+  none
+}
 
 // The frame loop owns the cushion, so touches wait here for the next frame.
 var touches = List<Touch>()

@@ -1,4 +1,6 @@
 // The cushion as it's drawn on the page.
+import ./frames
+import ./hand_shapes { HandShape }
 import ./pillow { scene }
 import ./play
 import ./vector { Vector }
@@ -33,6 +35,14 @@ pub view Stage() {
       <polygon class="beads" points={seam}/>
       <polygon class="shine" points={seam}/>
     </svg>
+    <Hands/>
     <canvas id="sparks" aria-hidden="true"></canvas>
   </div>
+}
+
+view Hands() {
+  <svg viewBox="0 0 {scene.x} {scene.y}" aria-hidden="true">
+    for i, hand in frames.hands key i { <HandShape hand={hand} is_down={true}/> }
+    if play.hovering is some(hand) { <HandShape hand={hand} is_down={false}/> }
+  </svg>
 }

@@ -56,6 +56,21 @@ test "pressing moves the light round the finger, until it's let go" {
   expect (shade_at(tab, 42.0, 32.0).1 - near.1).abs() < 10 and counts(tab) == untouched
 }
 
+test "the chosen tool is drawn under the pointer, and lifts when the touch is interrupted" {
+  tab = open_cushion()
+  expect tab.count(css(".hand")) == 0
+  tab.click("Comb")
+  move_to(tab, 55.0, 44.0)
+  expect tab.count(css(".hand.comb:not(.down)")) == 1
+
+  tab.finger_down(css("#sequins"), 100.0, 100.0)
+  wait(200ms)
+  expect (tab.count(css(".hand")), tab.count(css(".hand.comb.down"))) == (1, 1)
+  tab.cancel_touch()
+  wait(200ms)
+  expect tab.count(css(".hand.down")) == 0
+}
+
 test "a stroke can run off the cushion, and ends when it's let go there" {
   tab = open_cushion()
   stroke(tab, (30.0, 30.0), (-20.0, 5.0))
