@@ -93,6 +93,13 @@ header p {
   stroke-width: 1.5;
 }
 
+.sweeps {
+  display: grid;
+  grid-template-columns: 1fr 1fr;
+  gap: 0.5rem;
+  margin-top: -0.75rem;
+}
+
 .counts {
   display: grid;
   grid-template-columns: repeat(3, 1fr);

@@ -14,6 +14,7 @@ view Page() {
       <Stage/>
       <div class="panel">
         <panel.Tools/>
+        <panel.Sweeps/>
         <panel.Counts/>
       </div>
     </main>

@@ -11,6 +11,7 @@ import ./raster { Raster }
 import ./sequin { Colors, Face }
 import ./stitches { Index, count }
 import ./stuffing { Stuffing }
+import ./sweep { Sweep, sweep_push }
 import ./vector { Vector }
 
 pub unique type Cushion {
@@ -20,6 +21,7 @@ pub unique type Cushion {
   seats: List<Seat>,
   quirks: List<Quirk>,
   hands: Map<Int, Hand> = Map(),
+  sweep: Sweep? = none,
   // Time that has passed, but is less than a whole tick.
   spare_ticks: F64 = 0.0,
 }
@@ -29,6 +31,7 @@ pub type Touch =
   | press(id: Int, tool: Tool, at: Vector)
   | drag(id: Int, to: Vector)
   | release(id: Int)
+  | sweep(toward: Face)
 
 // A sequin that has just gone over, and the side that it now shows.
 pub data Flip { at: Vector, face: Face, color: Color }
@@ -58,17 +61,27 @@ export fn advance(edit cushion: Cushion, touches: [Touch], seconds: F64) -> Repo
   cushion.spare_ticks += seconds * ticks_per_second
   var stir = Stir { is_moving: cushion.spare_ticks < 1.0 }
   while cushion.spare_ticks >= 1.0 {
+    cushion.advance_sweep()
     cushion.motion.tick(edit cushion.fabric, edit stir)
     cushion.spare_ticks -= 1.0
   }
 
   is_springing = cushion.stuffing.advance(cushion.seats, hands, seconds)
   Report {
-    is_moving: stir.is_moving or is_springing,
+    is_moving: stir.is_moving or is_springing or cushion.sweep is not none,
     tally: cushion.fabric.tally(),
     hands,
     flips: stir.flipped.map(index => cushion.flip_of(index)),
   }
+}
+
+fn Cushion.advance_sweep(edit self) {
+  sweep = @sweep else return
+  for index, seat in @seats {
+    if sweep.covers(seat.position.flat()) { @motion.push(index, sweep.toward, sweep_push) }
+  }
+
+  @sweep = sweep.advanced(1.0 / ticks_per_second)
 }
 
 fn Cushion.flip_of(self, index: Index) -> Flip {
@@ -81,6 +94,7 @@ fn Cushion.feel(edit self, touch: Touch) {
     :press(id, tool, at) => @hands[id] = Hand { tool, at }
     :drag(id, to) => if @hands.get(id) is some(hand) { @hands[id] = @dragged(copy hand, to) }
     :release(id) => _ = @hands.swap_remove(id)
+    :sweep(toward) => @sweep = Sweep { toward }
   }
 }
 

@@ -90,11 +90,14 @@ test "a sideways stroke flips green to red, and then red to green" {
   expect stroke(edit cushion, :finger, (31.0, 44.0), (80.0, 44.0)).backs < flipped / 10
 }
 
-type Step = press(Bool, Tool, u8, u8) | drag(Bool, u8, u8) | release(Bool) | wait
+type Step = press(Bool, Tool, u8, u8) | drag(Bool, u8, u8) | release(Bool) | sweep(Face) | wait
 
 fn on_scene(x: u8, y: u8) -> Vector { Vector { x: F64(x) / 2.0, y: F64(y) / 2.5 } }
 
-test "whatever two hands do at once, the cushion settles when they let go" (steps: [Step; 12]) {
+test "whatever two hands do at once, it settles, and a sweep turns every sequin" (
+  steps: [Step; 12],
+  last: Face,
+) {
   set_time_limit(120s)
   var cushion = plain_cushion()
   for step in steps {
@@ -102,6 +105,7 @@ test "whatever two hands do at once, the cushion settles when they let go" (step
       :press(id, tool, x, y) => [:press(Int(id), tool, on_scene(x, y))]
       :drag(id, x, y) => [:drag(Int(id), on_scene(x, y))]
       :release(id) => [:release(Int(id))]
+      :sweep(toward) => [:sweep(toward)]
       :wait => []
     }
 
@@ -110,4 +114,7 @@ test "whatever two hands do at once, the cushion settles when they let go" (step
 
   expect advance(edit cushion, [:release(0), :release(1)], 0.0).hands.is_empty()
   _ = settle(edit cushion)
+  _ = advance(edit cushion, [:sweep(last)], 0.0)
+  expect settle(edit cushion)
+    == if last == :front { Tally { fronts: count } } else { Tally { backs: count } }
 }

@@ -33,6 +33,7 @@ task run {
   starlight = Starlight(pen_of("canvas#sparks") else return)
   var display = Display { cushion: cushion.sew(dyes.dye()) }, sparks = Sparks()
   var last_frame = await Window.next_frame()
+  play.demonstrate()
   loop {
     now = await Window.next_frame()
 

@@ -19,6 +19,13 @@ pub view Tools() {
   </div>
 }
 
+pub view Sweeps() {
+  <div class="sweeps">
+    <button on.click={play.sweep(:back)}><Icon name={icons.chevrons_up}/>"Flip all"</button>
+    <button on.click={play.sweep(:front)}><Icon name={icons.chevrons_down}/>"Smooth all"</button>
+  </div>
+}
+
 view CombIcon() {
   <svg
     viewBox="0 0 24 24"

@@ -1,6 +1,8 @@
 // What the person is doing to the cushion.
+import math { tau }
 import ./cushion { Touch }
 import ./hand { Hand, Tool }
+import ./sequin { Face }
 import ./vector { Vector }
 
 pub var tool = Tool.finger
@@ -25,6 +27,7 @@ pub fn prefers_calm() -> Bool { Window.matches_media("(prefers-reduced-motion: r
 pub fn choose_tool(chosen: Tool) { @tool = chosen }
 
 pub fn press(id: Int, at: Vector) {
+  stop_demonstrating()
   @held_ids.add(id)
   @touches.push(:press(id, @tool, at))
 }
@@ -37,6 +40,40 @@ pub fn release(id: Int) {
   if not @held_ids.has(id) { return }
   @held_ids.swap_remove(id)
   @touches.push(:release(id))
+}
+
+pub fn sweep(toward: Face) {
+  stop_demonstrating()
+  @touches.push(:sweep(toward))
+}
+
+// No browser gives a pointer this id.
+const ghost = -100
+
+// A finger strokes the cushion by itself, to show what it does.
+pub action demonstrate() {
+  restart if running
+
+  if prefers_calm() { return }
+  await sleep(500ms)
+  @touches.push(:press(ghost, :finger, flourish(0.0)))
+  for step in 1..=100 {
+    await sleep(16ms)
+    @touches.push(:drag(ghost, flourish(F64(step) / 100.0)))
+  }
+
+  @touches.push(:release(ghost))
+}
+
+// A wave that climbs from the lower left to the upper right, as `share` runs from 0 to 1.
+fn flourish(share: F64) -> Vector {
+  Vector { x: 24.0 + 62.0 * share + 19.0 * (tau * share).sin(), y: 72.0 - 56.0 * share }
+}
+
+fn stop_demonstrating() {
+  if not demonstrate.running { return }
+  demonstrate.stop()
+  @touches.push(:release(ghost))
 }
 
 pub fn point_at(at: Vector?) { @pointer = at }

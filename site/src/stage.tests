@@ -126,3 +126,32 @@ test "flipping throws sparks that soon fade, unless the person asks for less mot
     tab.close()
   }
 }
+
+test "Flip all and Smooth all turn every sequin, even if one interrupts the other" {
+  tab = open_cushion()
+  tab.click("Flip all")
+  wait(2s)
+  expect counts(tab) == [0, 0, 4428] and hue_at(tab, 15.0, 70.0) == :red
+
+  tab.click("Smooth all")
+  wait(600ms)
+  expect (hue_at(tab, 55.0, 12.0), hue_at(tab, 55.0, 78.0)) == (:green, :red)
+  tab.double_click("Flip all")
+  wait(400ms)
+  tab.click("Smooth all")
+  wait(2s)
+  expect counts(tab) == untouched
+}
+
+test "a finger shows what to do, and gets out of the way when the person starts" {
+  tab = open_cushion(is_calm: false)
+  wait(1s)
+  expect tab.count(css(".hand.finger.down")) == 1 and counts(tab)[2] > 0
+  tab.click(css("#sequins"))
+  wait(2s)
+  expect tab.count(css(".hand.down")) == 0 and hue_at(tab, 73.0, 20.0) == :green
+
+  tab.reload()
+  wait(3s)
+  expect tab.count(css(".hand.down")) == 0 and hue_at(tab, 73.0, 20.0) == :red
+}

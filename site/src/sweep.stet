@@ -1,0 +1,28 @@
+// A wave that runs over the whole cushion, and turns every sequin to one side.
+import ./pillow { scene }
+import ./sequin { Face }
+import ./vector { Vector }
+
+// These are in units a second, and units. The wave is deep enough that even a sequin that has to
+// wait gets over while it passes.
+const speed = 105.0
+const depth = 34.0
+
+// The middle of the wave runs this far ahead of its ends.
+const bow = 16.0
+
+// It turns each sequin this many degrees a tick, which overcomes any thread.
+pub const sweep_push = 12.0
+
+pub data Sweep { toward: Face, traveled: F64 = 0.0 }
+
+pub fn Sweep.advanced(self, seconds: F64) -> Sweep? {
+  traveled = @traveled + speed * seconds
+  if traveled > scene.y + bow + depth { none } else { Sweep { ..self, traveled } }
+}
+
+pub fn Sweep.covers(self, point: Vector) -> Bool {
+  from_start = if @toward == :back { scene.y - point.y } else { point.y }
+  from_middle = 2.0 * point.x / scene.x - 1.0
+  0.0 <= @traveled - bow * from_middle * from_middle - from_start <= depth
+}
