@@ -100,6 +100,14 @@ header p {
   margin-top: -0.75rem;
 }
 
+.message {
+  display: grid;
+  grid-template-columns: minmax(0, 1fr) auto;
+  gap: 0.5rem;
+}
+
+.message label { grid-column: 1 / -1 }
+
 .counts {
   display: grid;
   grid-template-columns: repeat(3, 1fr);

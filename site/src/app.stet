@@ -1,4 +1,5 @@
 import site
+import widgets/toasts
 import ./panel
 import ./stage { Stage }
 
@@ -16,7 +17,9 @@ view Page() {
         <panel.Tools/>
         <panel.Sweeps/>
         <panel.Counts/>
+        <panel.MessageForm/>
       </div>
     </main>
+    <toasts.ToastList/>
   </div>
 }

@@ -1,9 +1,11 @@
 // The frame loop, which moves the cushion on and paints it.
 import browser
 import ./cushion { Cushion, Flip, Glint, Picture, Report }
+import ./design { Design }
 import ./dyes
 import ./fabric { Tally }
 import ./hand { Hand }
+import ./lettering
 import ./lighting
 import ./play
 import ./resolution { Resolution }
@@ -11,6 +13,7 @@ import ./sparks { Sparks }
 import ./starlight { Starlight }
 import ./stitches
 import ./vector { Vector }
+import ./workshop
 
 pub var tally = Tally { fronts: stitches.count }
 
@@ -19,6 +22,7 @@ pub var hands = List<Hand>()
 
 // What the loop keeps from one frame to the next.
 type Display {
+  design: Design,
   cushion: Cushion,
   lamp: Vector = lighting.usual_lamp,
   resolution: Resolution = Resolution(),
@@ -31,7 +35,8 @@ task run {
   await next_draw()
   pen = pen_of("canvas#sequins") else return
   starlight = Starlight(pen_of("canvas#sparks") else return)
-  var display = Display { cushion: cushion.sew(dyes.dye()) }, sparks = Sparks()
+  var display = Display { design: workshop.chosen, cushion: sewn_from(workshop.chosen) }
+  var sparks = Sparks()
   var last_frame = await Window.next_frame()
   play.demonstrate()
   loop {
@@ -41,6 +46,7 @@ task run {
     seconds = (now - last_frame).clamp(0.0, 100.0) / 1000.0
     last_frame = now
 
+    if display.design != workshop.chosen { display.change_to(workshop.chosen) }
     var flips = List<Flip>()
     if display.advance(seconds) is some(report) {
       @tally = report.tally
@@ -60,6 +66,16 @@ task run {
 
 fn pen_of(selector: Str) -> CanvasRenderingContext2D? {
   (try (try document.query_selector(selector)).as<HTMLCanvasElement>()).get_context("2d")
+}
+
+fn sewn_from(design: Design) -> Cushion {
+  cushion.sew(dyes.dye(lettering.stencil(design.message, dyes.thread)))
+}
+
+fn Display.change_to(edit self, design: Design) {
+  @design = design
+  @cushion = sewn_from(design)
+  @is_moving = true
 }
 
 // Returns none if the cushion is at rest, and nothing has disturbed it.

@@ -1,8 +1,11 @@
 // The controls beside the cushion.
 import icons { Icon }
+import unicode
+import ./design { Message, longest_message }
 import ./frames
 import ./hand { Tool }
 import ./play
+import ./workshop
 
 pub view Tools() {
   <div class="tools" role="group" aria-label="Stroke with">
@@ -37,6 +40,29 @@ view CombIcon() {
   >
     <path d="M2 18V9a3 3 0 0 1 3-3h14a3 3 0 0 1 3 3v9M2 10h20M6 10v8M10 10v8M14 10v8M18 10v8"/>
   </svg>
+}
+
+pub view MessageForm() {
+  var draft = ""
+  live message = Message.of(unicode.trim(@draft))
+
+  // The field is emptied, or it would give the message away.
+  fn hide() {
+    workshop.hide(@message else return)
+    @draft = ""
+  }
+
+  <form class="message" on.submit={hide()}>
+    <label for="message">"Hide a message on the backs"</label>
+    <input
+      id="message"
+      value={edit @draft}
+      maxlength={longest_message}
+      placeholder="A few words, or an emoji"
+      autocomplete="off"
+    />
+    <button class="primary" disabled={@message is none or @message == ""}>"Sew it"</button>
+  </form>
 }
 
 pub view Counts() {

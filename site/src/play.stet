@@ -44,7 +44,18 @@ pub fn release(id: Int) {
 
 pub fn sweep(toward: Face) {
   stop_demonstrating()
+  show_and_hide.stop()
   @touches.push(:sweep(toward))
+}
+
+// Gives the person a look at the backs.
+pub action show_and_hide() {
+  restart if running
+
+  stop_demonstrating()
+  @touches.push(:sweep(:back))
+  await sleep(2.6s)
+  @touches.push(:sweep(:front))
 }
 
 // No browser gives a pointer this id.

@@ -1,0 +1,7 @@
+// What a cushion is sewn from.
+
+pub const longest_message = 30
+
+pub type Message = Text where it.char_count() <= longest_message
+
+pub data Design { message: Message = "" }

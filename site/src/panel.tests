@@ -1,0 +1,53 @@
+import test_tabs { BrowserTab, wait }
+import ./helpers { Hue, counts, hue_at, open_cushion, stroke }
+
+with test_tabs
+
+const field = "Hide a message on the backs"
+
+// A T has ink at both ends of its bar and at the foot of its stem, and none beside that. An L, a
+// mirrored letter or one that's upside down would give another answer.
+const on_a_t = [(41.0, 27.0), (69.0, 27.0), (55.0, 60.0), (41.0, 60.0), (69.0, 60.0)]
+
+fn hues(tab: BrowserTab) -> List<Hue> { on_a_t.map(((x, y)) => hue_at(tab, x, y)) }
+
+fn sew(tab: BrowserTab, message: Str) {
+  tab.type(field, message)
+  tab.press_in(field, "enter")
+}
+
+test "a message is shown once, hidden, and found again by stroking" {
+  tab = open_cushion()
+  sew(tab, " T ")
+  expect tab.value(field) == "" and tab.is_visible("Your message is sewn in. Stroke up to find it.")
+  wait(2s)
+  expect hues(tab) == [:yellow, :yellow, :yellow, :red, :red]
+
+  wait(3s)
+  expect counts(tab) == [4428, 0, 0] and hues(tab).all(hue => hue == :green)
+  stroke(tab, (41.0, 70.0), (41.0, 18.0))
+  expect hues(tab) == [:yellow, :green, :green, :red, :green]
+}
+
+test "a second message replaces the first, and Flip all keeps it showing" {
+  tab = open_cushion()
+  sew(tab, "T")
+  wait(500ms)
+  sew(tab, "L")
+  tab.click("Flip all")
+  wait(5s)
+  expect counts(tab) == [0, 0, 4428]
+  expect [(46.0, 27.0), (66.0, 27.0), (66.0, 61.0)].map(((x, y)) => hue_at(tab, x, y))
+    == [:yellow, :red, :yellow]
+}
+
+test "a blank or unsent message leaves the cushion as it was" {
+  tab = open_cushion()
+  stroke(tab, (30.0, 60.0), (30.0, 20.0))
+  before = counts(tab)
+  sew(tab, "   ")
+  expect tab.is_disabled("Sew it")
+  tab.type(field, "not yet")
+  wait(1s)
+  expect tab.is_enabled("Sew it") and counts(tab) == before
+}

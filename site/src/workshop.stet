@@ -1,0 +1,12 @@
+// Which cushion is on show. A sequin's colors never change, so a new message means a new cushion.
+import widgets/toasts
+import ./design { Design, Message }
+import ./play
+
+pub var chosen = Design {}
+
+pub fn hide(message: Message) {
+  @chosen.message = message
+  play.show_and_hide()
+  toasts.show("Your message is sewn in. Stroke up to find it.", kind: :success)
+}
