@@ -11,7 +11,7 @@ pub data Ombre { from: Color, to: Color }
 const greens = Ombre { from: hex(0x1cb83c), to: hex(0x00a468) }
 const reds = Ombre { from: hex(0xff2a2a), to: hex(0xf51450) }
 
-pub const thread = hex(0xffe27a)
+pub const thread = hex(0xffd257)
 
 fn Ombre.at(self, share: F64) -> Color { @from.mixed_with(@to, share) }
 

@@ -22,9 +22,10 @@ pub fn stencil(message: Str, thread: Color) -> List<Color?> {
   pen.fill_style = thread.css()
   pen.text_align = :center
   pen.text_baseline = :middle
+  pen.set_transform(1, 0, 0, layout.stretch(), width / 2, height / 2)
   for number, line in layout.lines {
     from_middle = F64(number) - F64(layout.lines.size - 1) / 2.0
-    pen.fill_text(line, width / 2, F64(height) / 2.0 + size * (line_height * from_middle + 0.09))
+    pen.fill_text(line, 0, size * (line_height * from_middle + 0.09))
   }
 
   pixels = pen.get_image_data(0, 0, width, height).data.list()

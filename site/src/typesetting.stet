@@ -11,8 +11,14 @@ const longest_line = 7.5
 
 pub const line_height = 1.08
 
-// `size` is the height of an em.
+// `size` is the width of an em.
 pub data Layout { lines: List<Text> = [], size: F64 = 0.0 }
+
+// Small letters are easier to read if they're drawn tall, where there's room.
+pub fn Layout.stretch(self) -> F64 {
+  spare = room_height / (F64(@lines.size) * line_height * @size)
+  min(spare, 26.0 / @size).clamp(1.0, 1.4)
+}
 
 // `measure` gives the width of some text, in ems.
 pub fn typeset(message: Str, measure: fn(Str) -> F64) -> Layout {

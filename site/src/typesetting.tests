@@ -7,11 +7,12 @@ expect set(" HAPPY   BIRTHDAY ") == Layout { lines: ["HAPPY", "BIRTHDAY"], size:
 expect set("WILL YOU MARRY ME").lines == ["WILL", "YOU", "MARRY", "ME"]
 expect set("CONGRATULATIONS").lines == ["CONGRAT", "ULATIONS"]
 expect set("👍🏽".repeat(11)).lines == ["👍🏽".repeat(5), "👍🏽".repeat(6)]
+expect (set("HAPPY BIRTHDAY").stretch(), set("HI").stretch()) == (1.4, 1.0)
 
 test "every letter is kept in order, and fits on the cloth" (lengths: List<u8>) {
   message = lengths.map(length => "abcdefghijklmnopqrstuvwxyz"[..length % 27]).join(" ")
   layout = set(message)
   expect layout.lines.join("").replace(" ", "") == message.replace(" ", "")
   expect layout.lines.all(line => measure_plainly(line) * layout.size < 90.001)
-  expect F64(layout.lines.size) * line_height * layout.size < 68.001
+  expect F64(layout.lines.size) * line_height * layout.size * layout.stretch() < 68.001
 }
