@@ -60,15 +60,15 @@ header p {
   gap: 1.25rem;
 }
 
-.panel button:not(.primary),
+.panel button:not(.primary, .plain),
 .panel input {
   border-color: rgb(255 255 255 / 0.16);
   background-color: rgb(255 255 255 / 0.04);
 }
 
-.panel button:not(.primary):hover { background-color: rgb(255 255 255 / 0.1) }
+.panel button:not(.primary, .plain):hover { background-color: rgb(255 255 255 / 0.1) }
 
-.panel button[aria-pressed="true"]:not(.primary) {
+.panel .tools button[aria-pressed="true"] {
   border-color: #e3b55b;
   background-color: rgb(227 181 91 / 0.14);
   color: #f3d894;
@@ -107,6 +107,24 @@ header p {
 }
 
 .message label { grid-column: 1 / -1 }
+
+.colorways {
+  display: flex;
+  justify-content: space-between;
+}
+
+.colorways button {
+  width: 2.75rem;
+  height: 2.75rem;
+  padding: 0.25rem;
+  border: 2px solid transparent;
+  border-radius: 50%;
+}
+
+.colorways button[aria-pressed="true"] { border-color: #f3d894 }
+.colorways svg { display: block; width: 100%; height: 100% }
+
+.toasts { --toasts-inset: 1rem auto auto 1.5rem }
 
 .counts {
   display: grid;

@@ -1,5 +1,6 @@
 import site
 import widgets/toasts
+import widgets/tooltips
 import ./panel
 import ./stage { Stage }
 
@@ -18,8 +19,10 @@ view Page() {
         <panel.Sweeps/>
         <panel.Counts/>
         <panel.MessageForm/>
+        <panel.Colorways/>
       </div>
     </main>
     <toasts.ToastList/>
+    <tooltips.Tooltips/>
   </div>
 }

@@ -5,12 +5,21 @@ fn stencil_with(index: Int, ink: Color) -> List<Color?> {
 const blank: List<Color?> = List.filled(count, none)
 
 test "a message changes only the backs that it covers" {
-  (plain, marked) = (dye(blank), dye(stencil_with(2000, hex(0x2040ff))))
+  (plain, marked) = (dye(:holly, blank), dye(:holly, stencil_with(2000, hex(0x2040ff))))
   expect marked.map(colors => colors.front) == plain.map(colors => colors.front)
   expect marked[2000].back == hex(0x2040ff)
   expect marked[..2000] == plain[..2000] and marked[2001..] == plain[2001..]
 }
 
-test "a red heart is sewn in the thread's color, so that it shows on red" {
-  expect dye(stencil_with(2000, hex(0xdd2e44)))[2000].back == thread
+test "a red heart is sewn in the letters' color, so that it shows on red" {
+  expect dye(:holly, stencil_with(2000, hex(0xdd2e44)))[2000].back == Colorway.holly.lettering
+}
+
+test "in every colorway, the two sides and the letters can be told apart" {
+  for colorway in Colorway.all {
+    for colors in dye(colorway, blank) {
+      expect colors.back.distance_to(colors.front) > 130
+      expect colors.back.distance_to(colorway.lettering) > 130
+    }
+  }
 }

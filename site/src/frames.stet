@@ -38,7 +38,7 @@ task run {
   var display = Display { design: workshop.chosen, cushion: sewn_from(workshop.chosen) }
   var sparks = Sparks()
   var last_frame = await Window.next_frame()
-  play.demonstrate()
+  play.start_afresh()
   loop {
     now = await Window.next_frame()
 
@@ -69,7 +69,8 @@ fn pen_of(selector: Str) -> CanvasRenderingContext2D? {
 }
 
 fn sewn_from(design: Design) -> Cushion {
-  cushion.sew(dyes.dye(lettering.stencil(design.message, dyes.thread)))
+  stencil = lettering.stencil(design.message, design.colorway.lettering)
+  cushion.sew(dyes.dye(design.colorway, stencil))
 }
 
 fn Display.change_to(edit self, design: Design) {

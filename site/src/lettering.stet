@@ -10,8 +10,8 @@ const scale = 4
 const width = 2 * columns * scale
 const height = (F64(rows * scale) * row_spacing).to_int_clamped()
 
-// For each stitch, returns the message's color there, if any. Letters are in the color of `thread`.
-pub fn stencil(message: Str, thread: Color) -> List<Color?> {
+// For each stitch, returns the message's color there, if any. Letters are in `ink`.
+pub fn stencil(message: Str, ink: Color) -> List<Color?> {
   pen = OffscreenCanvas(width, height).get_context("2d", will_read_frequently: true)
     else panic("a new canvas has a 2D context")
   pen.font = font(100.0)
@@ -19,7 +19,7 @@ pub fn stencil(message: Str, thread: Color) -> List<Color?> {
 
   size = layout.size * F64(scale)
   pen.font = font(size)
-  pen.fill_style = thread.css()
+  pen.fill_style = ink.css()
   pen.text_align = :center
   pen.text_baseline = :middle
   pen.set_transform(1, 0, 0, layout.stretch(), width / 2, height / 2)

@@ -2,6 +2,7 @@
 import icons { Icon }
 import unicode
 import ./design { Message, longest_message }
+import ./dyes { Colorway }
 import ./frames
 import ./hand { Tool }
 import ./play
@@ -65,12 +66,40 @@ pub view MessageForm() {
   </form>
 }
 
+pub view Colorways() {
+  <div class="colorways" role="group" aria-label="Colors">
+    for colorway in Colorway.all {
+      <button
+        class="plain"
+        aria-label={colorway.label()}
+        data-tip={colorway.label()}
+        aria-pressed={colorway == workshop.chosen.colorway}
+        on.click={workshop.choose_colors(colorway)}
+      >
+        <Swatch colorway={colorway}/>
+      </button>
+    }
+  </div>
+}
+
+// A sequin that's half of each color.
+view Swatch(colorway: Colorway) {
+  (front, back) = (colorway.front.at(0.5), colorway.back.at(0.5))
+
+  <svg viewBox="-10 -10 20 20" aria-hidden="true">
+    <circle r="10" fill="rgb({front.red} {front.green} {front.blue})"/>
+    <path d="M7.07 -7.07A10 10 0 0 1 -7.07 7.07z" fill="rgb({back.red} {back.green} {back.blue})"/>
+    <circle cy="-6" r="1.3" fill="#1d141c"/>
+  </svg>
+}
+
 pub view Counts() {
+  colorway = workshop.chosen.colorway
   tally = frames.tally
 
   <dl class="counts">
-    <div><dt>"green"</dt><dd>{tally.fronts.with_commas()}</dd></div>
+    <div><dt>{colorway.front.name}</dt><dd>{tally.fronts.with_commas()}</dd></div>
     <div><dt>"on edge"</dt><dd>{tally.on_edge.with_commas()}</dd></div>
-    <div><dt>"red"</dt><dd>{tally.backs.with_commas()}</dd></div>
+    <div><dt>{colorway.back.name}</dt><dd>{tally.backs.with_commas()}</dd></div>
   </dl>
 }

@@ -1,4 +1,4 @@
-import test_tabs { BrowserTab, wait }
+import test_tabs { BrowserTab, css, wait }
 import ./helpers { Hue, counts, hue_at, open_cushion, stroke }
 
 with test_tabs
@@ -50,4 +50,20 @@ test "a blank or unsent message leaves the cushion as it was" {
   tab.type(field, "not yet")
   wait(1s)
   expect tab.is_enabled("Sew it") and counts(tab) == before
+}
+
+test "new colors make a new cushion with the same message, and the same colors change nothing" {
+  tab = open_cushion()
+  sew(tab, "T")
+  wait(2s)
+  tab.click("blue and gold")
+  wait(1s)
+  expect tab.texts(css(".counts dt")) == ["blue", "on edge", "gold"]
+  expect counts(tab) == [4428, 0, 0] and hues(tab).all(hue => hue == :blue)
+
+  tab.click("Flip all")
+  wait(2s)
+  tab.click("blue and gold")
+  wait(1s)
+  expect hues(tab) == [:blue, :blue, :blue, :yellow, :yellow]
 }

@@ -58,11 +58,16 @@ pub action show_and_hide() {
   @touches.push(:sweep(:front))
 }
 
+pub fn start_afresh() {
+  show_and_hide.stop()
+  demonstrate()
+}
+
 // No browser gives a pointer this id.
 const ghost = -100
 
 // A finger strokes the cushion by itself, to show what it does.
-pub action demonstrate() {
+action demonstrate() {
   restart if running
 
   if prefers_calm() { return }
