@@ -11,7 +11,9 @@ view Page() {
     <main>
       <header>
         <h1>"A Cushion of " <em>"Flip Sequins"</em></h1>
-        <p>"Stroke up to flip them over, and down to smooth them back."</p>
+        <p>
+          "Stroke up to flip them over, and down to smooth them back. There's something written underneath."
+        </p>
       </header>
       <Stage/>
       <div class="panel">
@@ -20,6 +22,7 @@ view Page() {
         <panel.Counts/>
         <panel.MessageForm/>
         <panel.Colorways/>
+        <panel.CopyLink/>
       </div>
     </main>
     <toasts.ToastList/>

@@ -2,7 +2,8 @@
 // which run to 110 across and 88 down.
 import test_tabs { BrowserTab, css, open_blank_tab, wait }
 
-pub fn open_cushion(address: Str = "/", is_calm: Bool = true) -> BrowserTab {
+// Unless the address says otherwise, this is a green and red cushion with no message.
+pub fn open_cushion(address: Str = "/#holly.", is_calm: Bool = true) -> BrowserTab {
   tab = open_blank_tab()
   tab.resize(900, 640)
   tab.add_touch_screen()

@@ -82,6 +82,12 @@ pub view Colorways() {
   </div>
 }
 
+pub view CopyLink() {
+  <button on.click={workshop.copy_link()}>
+    <Icon name={icons.link}/>"Copy a link for a friend"
+  </button>
+}
+
 // A sequin that's half of each color.
 view Swatch(colorway: Colorway) {
   (front, back) = (colorway.front.at(0.5), colorway.back.at(0.5))

@@ -67,3 +67,31 @@ test "new colors make a new cushion with the same message, and the same colors c
   wait(1s)
   expect hues(tab) == [:blue, :blue, :blue, :yellow, :yellow]
 }
+
+test "a friend who opens the link gets the same cushion, with its message hidden" {
+  tab = open_cushion()
+  sew(tab, "T")
+  tab.click("blue and gold")
+  tab.click("Copy a link for a friend")
+  wait(100ms)
+  link = tab.copied() else ""
+  expect link.starts_with("http") and link.ends_with("/#midnight.VA")
+  tab.close()
+
+  friend = open_cushion("/#midnight.VA")
+  expect counts(friend) == [4428, 0, 0] and hues(friend).all(hue => hue == :blue)
+  friend.click("Flip all")
+  wait(2s)
+  expect hues(friend) == [:blue, :blue, :blue, :yellow, :yellow]
+}
+
+test "the first cushion has a greeting, and so does one whose link is damaged" {
+  for address in ["/", "/#holly.%25"] {
+    tab = open_cushion(address)
+    expect tab.is_visible("That link is damaged, so this is a fresh cushion.") == (address != "/")
+    tab.click("Flip all")
+    wait(2s)
+    expect any step in 0..20 { hue_at(tab, 25.0 + 3.0 * F64(step), 32.0) == :yellow }
+    tab.close()
+  }
+}

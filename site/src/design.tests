@@ -1,0 +1,13 @@
+expect Design { colorway: :sugar, message: "Hi ♥" }.code() == "sugar.SGkg4pml"
+expect Design.from_code("holly.") == Design { message: "" }
+
+test "a design is read back from its code" (design: Design) {
+  expect Design.from_code(design.code()) == design
+}
+
+test "a damaged code is refused" {
+  too_long = "holly.{codec.base64_url("a".repeat(31))}"
+  for code in ["", "holly", "tartan.SGk", "holly.S", "holly.SG k", "holly._w", "{too_long}"] {
+    expect Design.from_code(code) is none
+  }
+}
