@@ -176,6 +176,19 @@ header p {
   pointer-events: none;
 }
 
+#sequins:focus-visible { border-radius: 1.5rem }
+
+#key-hint {
+  display: none;
+  position: absolute;
+  inset: auto 0 0.6%;
+  color: var(--muted-foreground);
+  text-align: center;
+  pointer-events: none;
+}
+
+#sequins:focus-visible + #key-hint { display: block }
+
 #sparks {
   position: absolute;
   inset: -10%;

@@ -26,6 +26,8 @@ pub fn prefers_calm() -> Bool { Window.matches_media("(prefers-reduced-motion: r
 
 pub fn choose_tool(chosen: Tool) { @tool = chosen }
 
+pub fn is_held(id: Int) -> Bool { @held_ids.has(id) }
+
 pub fn press(id: Int, at: Vector) {
   stop_demonstrating()
   @held_ids.add(id)

@@ -1,6 +1,7 @@
 // The cushion as it's drawn on the page.
 import ./frames
 import ./hand_shapes { HandShape }
+import ./keys
 import ./pillow { scene }
 import ./play
 import ./vector { Vector }
@@ -19,8 +20,10 @@ pub view Stage() {
     </svg>
     <canvas
       id="sequins"
-      role="img"
+      role="application"
       aria-label="The cushion"
+      aria-describedby="key-hint"
+      tabindex="0"
       on.pointerdown={if event.button == 0 { play.press(event.id, on_scene(event)) }}
       on.pointermove={
         play.point_at(on_scene(event))
@@ -29,7 +32,14 @@ pub view Stage() {
       on.pointerup={play.release(event.id)}
       on.pointercancel={play.release(event.id)}
       on.pointerleave={play.point_at(none)}
+      on.keydown={keys.press(event)}
+      on.keyup={keys.release()}
+      on.blur={
+        keys.release()
+        play.point_at(none)
+      }
     ></canvas>
+    <p id="key-hint">"The arrow keys stroke. Hold Shift to move without touching."</p>
     <svg class="cord" viewBox="0 0 {scene.x} {scene.y}" aria-hidden="true">
       <polygon class="core" points={seam}/>
       <polygon class="beads" points={seam}/>

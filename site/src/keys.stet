@@ -1,0 +1,37 @@
+// Strokes the cushion with the arrow keys.
+import ./pillow { scene }
+import ./play
+import ./vector { Vector }
+
+// No browser gives a pointer this id.
+const keyboard = -101
+
+const step = 4.0
+
+table direction(key: Str) -> Vector? {
+  "ArrowUp"    => Vector { y: -1.0 }
+  "ArrowDown"  => Vector { y: 1.0 }
+  "ArrowLeft"  => Vector { x: -1.0 }
+  "ArrowRight" => Vector { x: 1.0 }
+  else         => none
+}
+
+// With Shift, the tool moves without touching.
+pub fn press(event: KeyEvent) {
+  if event.ctrl or event.alt or event.meta { return }
+  heading = direction(event.key) else return
+  event.prevent_default()
+
+  from = within_scene(play.pointer else scene / 2.0)
+  to = within_scene(from + heading * step)
+  if event.shift { release() } else if not play.is_held(keyboard) { play.press(keyboard, from) }
+
+  play.drag(keyboard, to)
+  play.point_at(to)
+}
+
+pub fn release() { play.release(keyboard) }
+
+fn within_scene(at: Vector) -> Vector {
+  Vector { x: at.x.clamp(0.0, scene.x), y: at.y.clamp(0.0, scene.y) }
+}

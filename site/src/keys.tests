@@ -1,0 +1,30 @@
+import test_tabs { css, wait }
+import ./helpers { counts, hue_at, open_cushion }
+
+with test_tabs
+
+test "the arrow keys stroke from the middle, and with Shift they only move" {
+  tab = open_cushion()
+  tab.focus(css("#sequins"))
+  for _ in 0..5 { tab.press("shift+left") }
+  wait(1s)
+  expect counts(tab) == [4428, 0, 0]
+
+  tab.key_down("up")
+  for _ in 0..5 { tab.key_repeat("up") }
+  tab.key_up("up")
+  wait(1s)
+  expect (hue_at(tab, 35.0, 32.0), hue_at(tab, 55.0, 32.0)) == (:red, :green)
+  expect tab.count(css(".hand.down")) == 0
+}
+
+test "the tool lifts if the focus leaves while a key is held" {
+  tab = open_cushion()
+  tab.focus(css("#sequins"))
+  tab.key_down("up")
+  wait(200ms)
+  expect tab.count(css(".hand.down")) == 1
+  tab.focus("Comb")
+  wait(200ms)
+  expect tab.count(css(".hand")) == 0
+}
