@@ -100,7 +100,8 @@ header p {
   margin-top: -0.75rem;
 }
 
-.message {
+.message,
+.extras {
   display: grid;
   grid-template-columns: minmax(0, 1fr) auto;
   gap: 0.5rem;

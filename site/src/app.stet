@@ -2,12 +2,18 @@ import site
 import widgets/toasts
 import widgets/tooltips
 import ./panel
+import ./rustle
 import ./stage { Stage }
 
 const config = site.Config { base: "./", wasm: ["site/src/cushion"] }
 
 view Page() {
-  <div class="room">
+  <div
+    class="room"
+    on.pointerdown={if not event.touch { rustle.wake() }}
+    on.pointerup={rustle.wake()}
+    on.keydown={rustle.wake()}
+  >
     <main>
       <header>
         <h1>"A Cushion of " <em>"Flip Sequins"</em></h1>
@@ -22,7 +28,7 @@ view Page() {
         <panel.Counts/>
         <panel.MessageForm/>
         <panel.Colorways/>
-        <panel.CopyLink/>
+        <div class="extras"><panel.CopyLink/><panel.SoundSwitch/></div>
       </div>
     </main>
     <toasts.ToastList/>

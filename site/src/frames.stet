@@ -9,6 +9,7 @@ import ./lettering
 import ./lighting
 import ./play
 import ./resolution { Resolution }
+import ./rustle
 import ./sparks { Sparks }
 import ./starlight { Starlight }
 import ./stitches
@@ -52,6 +53,7 @@ task run {
       @tally = report.tally
       @hands = report.hands
       flips = report.flips
+      rustle.play(flips, seconds)
     }
 
     display.paint(pen)

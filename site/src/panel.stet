@@ -6,6 +6,7 @@ import ./dyes { Colorway }
 import ./frames
 import ./hand { Tool }
 import ./play
+import ./rustle
 import ./workshop
 
 pub view Tools() {
@@ -85,6 +86,18 @@ pub view Colorways() {
 pub view CopyLink() {
   <button on.click={workshop.copy_link()}>
     <Icon name={icons.link}/>"Copy a link for a friend"
+  </button>
+}
+
+pub view SoundSwitch() {
+  <button
+    class="icon"
+    aria-label="Sound"
+    data-tip="Sound"
+    aria-pressed={rustle.is_on}
+    on.click={rustle.toggle()}
+  >
+    <Icon name={if rustle.is_on { icons.volume_2 } else { icons.volume_x }}/>
   </button>
 }
 
