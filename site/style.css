@@ -55,6 +55,7 @@ header p {
 
 .panel {
   grid-area: panel;
+  position: relative;
   display: grid;
   align-content: start;
   gap: 1.25rem;
@@ -237,3 +238,35 @@ header p {
 
 .hand.comb.down { fill-opacity: 0.62 }
 .hand .shine { stroke: white; stroke-width: 0.4 }
+
+/* In a tall or narrow window, the controls go under the cushion. */
+@media (max-aspect-ratio: 1 / 1), (max-width: 36rem) {
+  main {
+    grid-template: "title" "stage" "panel" / minmax(0, 1fr);
+    gap: 0.75rem;
+    padding: 1rem 0;
+  }
+
+  header,
+  .panel {
+    justify-self: center;
+    width: min(100% - 2rem, 26rem);
+  }
+
+  header { text-align: center }
+  h1 em { font-size: 2.2rem }
+  .panel { gap: 1rem }
+  .sweeps { margin-top: -0.5rem }
+  .tools button { flex-direction: row; padding: 0.55rem 0 }
+  .stage { width: min(100%, 72dvh) }
+  .toasts { --toasts-inset: 1rem 1rem auto 1rem }
+}
+
+/* In a short window, the cushion stays in view while the controls scroll. */
+@media (min-aspect-ratio: 1001 / 1000) and (min-width: 36.01rem) and (max-height: 38rem) {
+  .stage {
+    position: sticky;
+    top: 2dvh;
+    align-self: start;
+  }
+}

@@ -1,0 +1,28 @@
+import test_tabs { css, wait }
+import ./helpers { counts, hue_at, open_cushion, stroke }
+
+with test_tabs
+
+test "the whole cushion is in view on a phone, either way up, and keeps its strokes" {
+  tab = open_cushion()
+  stroke(tab, (30.0, 60.0), (30.0, 20.0))
+  before = counts(tab)
+  for (width, height) in [(360, 740), (740, 360)] {
+    tab.resize(width, height)
+    wait(200ms)
+    box = tab.bounding_box(css("#sequins"))
+    expect box.width > 340.0
+      and box.x + box.width <= F64(width)
+      and box.y + box.height <= F64(height)
+    expect not tab.overflows_horizontally(css("html"))
+    expect counts(tab) == before and hue_at(tab, 30.0, 40.0) == :red
+  }
+}
+
+test "nothing goes wrong when the controls are used at random" {
+  set_time_limit(120s)
+  tab = open_cushion()
+  tab.set_frame_rate(4)
+  tab.run_random_steps(30)
+  expect counts(tab).sum() == 4428
+}
