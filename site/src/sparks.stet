@@ -4,11 +4,9 @@ import random { Rng }
 import ./cushion { Flip }
 import ./vector { Vector }
 
-const most_sparks = 160
-
-// The share of flips that throw a spark, and the most that can in one frame.
+// The share of flips that throw a spark, and the most that can in a second.
 const spark_chance = 0.3
-const most_at_once = 7.0
+const most_a_second = 240.0
 
 pub data Spark { flip: Flip, at: Vector, velocity: Vector, size: F64, age: F64 = 0.0, life: F64 }
 
@@ -27,9 +25,9 @@ pub fn Sparks.advance(edit self, flips: [Flip], seconds: F64) {
   }
 
   @flying.retain(spark => spark.age < spark.life)
+  chance = min(spark_chance, most_a_second * seconds / F64(max(flips.size, 1)))
   for flip in flips {
-    is_thrown = @rng.chance(min(spark_chance, most_at_once / F64(flips.size)))
-    if is_thrown and @flying.size < most_sparks { @flying.push(thrown_by(flip, edit @rng)) }
+    if @rng.chance(chance) { @flying.push(thrown_by(flip, edit @rng)) }
   }
 }
 

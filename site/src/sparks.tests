@@ -16,8 +16,9 @@ test "sparks fly the way that the sequins swung, and are gone in a second" {
   }
 }
 
-test "there's a limit to the sparks, however many sequins flip" {
+test "a flood of flips keeps about 150 sparks in the air, at any frame rate" (rate: u8) {
   var sparks = Sparks()
-  for _ in 0..100 { sparks.advance(flips(:back), 0.001) }
-  expect sparks.flying.size == 160
+  frames = 30 + Int(rate)
+  for _ in 0..2 * frames { sparks.advance(flips(:back), 1.0 / F64(frames)) }
+  expect 100 < sparks.flying.size < 200
 }
