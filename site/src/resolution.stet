@@ -7,8 +7,8 @@ const step = 80
 const frames_to_judge = 8
 
 // Painting should take between these many milliseconds.
-const too_quick = 6.0
-const too_slow = 12.0
+const too_quick = 8.0
+const too_slow = 14.0
 
 pub type Resolution { limit: Int = 1280, times: List<F64> = [] }
 

@@ -11,6 +11,7 @@ fn on_scene(event: PointerEvent) -> Vector {
   Vector { x: event.x, y: event.y } * (scene.x / event.width)
 }
 
+// The cushion has no context menu, which a long press would open and which swallows the release.
 pub view Stage() {
   seam = pillow.seam().map(point => "{point.x.to_fixed(2)},{point.y.to_fixed(2)}").join(" ")
 
@@ -32,6 +33,7 @@ pub view Stage() {
       on.pointerup={play.release(event.id)}
       on.pointercancel={play.release(event.id)}
       on.pointerleave={play.point_at(none)}
+      on.contextmenu={event.prevent_default()}
       on.keydown={keys.press(event)}
       on.keyup={keys.release()}
       on.blur={
