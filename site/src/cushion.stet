@@ -3,11 +3,10 @@ import random
 import ./color { Color }
 import ./fabric { Fabric, Tally }
 import ./hand { Hand, Tool }
-import ./layers
 import ./motion { Motion, Stir, Thread, ticks_per_second }
+import ./painting { Picture }
 import ./pillow { Seat }
 import ./pose { Quirk }
-import ./raster { Raster }
 import ./sequin { Colors, Face }
 import ./stitches { Index, count }
 import ./stuffing { Stuffing }
@@ -127,28 +126,12 @@ fn Cushion.face_near(self, point: Vector) -> Face {
   @fabric.sequins[nearest].face
 }
 
-const dazzling = 1.8
-
-// A sequin that's dazzling enough to be given a star. Its strength runs from 0 to 1.
-pub data Glint { at: Vector, strength: F64 }
-
-pub data Picture { width: Int, height: Int, pixels: List<u32>, glints: List<Glint> }
-
 export fn picture(cushion: Cushion, lamp: Vector, width: Int) -> Picture {
-  scale = F64(width) / pillow.scene.x
-  height = (pillow.scene.y * scale).round().to_int_clamped()
   sequins = cushion.fabric.sequins
-  var raster = Raster(width, height, scale), glints = List<Glint>()
-  for index in layers.from_the_top(sequins) {
+  disks = List.filled_by(count, index => {
     (seat, dent) = (cushion.seats[index], cushion.stuffing.dent(index))
-    disk = pose.disk(sequins[index], seat, dent, cushion.quirks[index], lamp)
-    raster.add_beneath(disk)
-    if disk.sheen.level > dazzling {
-      // The tip is the part that isn't hidden under other sequins.
-      at = disk.shape.center + disk.shape.along * 0.4
-      glints.push(Glint { at, strength: min((disk.sheen.level - dazzling) / 1.1, 1.0) })
-    }
-  }
+    pose.disk(sequins[index], seat, dent, cushion.quirks[index], lamp)
+  })
 
-  Picture { width, height, pixels: raster.into_pixels(), glints }
+  painting.paint(sequins, disks, width)
 }

@@ -1,5 +1,6 @@
 import ./color { hex }
-import ./sequin { on_edge }
+import ./layers
+import ./sequin { Sequin, on_edge }
 
 const green_and_red = Colors { front: hex(0x00ff00), back: hex(0xff0000) }
 
@@ -117,4 +118,57 @@ test "whatever two hands do at once, it settles, and a sweep turns every sequin"
   _ = advance(edit cushion, [:sweep(last)], 0.0)
   expect settle(edit cushion)
     == if last == :front { Tally { fronts: count } } else { Tally { backs: count } }
+}
+
+// The strongest of a picture's red and green at a point of the scene.
+fn face_seen(seen: Picture, at: Vector) -> Face {
+  pixel = seen.pixels[(at.y * 10.0).to_int_clamped() * seen.width + (at.x * 10.0).to_int_clamped()]
+  if (pixel & 0xff) > ((pixel >> 8) & 0xff) { :back } else { :front }
+}
+
+test "a flipped sequin is painted above its stitch, over the neighbors that it landed on" {
+  var cushion = plain_cushion()
+  index = 50 * 54 + 27
+  stitch = cushion.seats[index].position.flat()
+  cushion.motion.push(index, :back, 260.0)
+  expect settle(edit cushion).backs == 1
+
+  seen = picture(cushion, Vector { x: -0.3, y: -0.3 }, 1100)
+  expect (seen.width, seen.height, seen.pixels.size) == (1100, 880, 1100 * 880)
+  for (x, y) in [(-0.6, -0.8), (0.6, -0.8), (0.0, -1.4)] {
+    expect face_seen(seen, stitch + Vector { x, y }) == :back
+  }
+
+  expect face_seen(seen, stitch + Vector { y: 2.2 }) == :front
+}
+
+// Whether a chain of sequins, each lying on the next, leads from one down to the other.
+fn weighs_on(sequins: [Sequin], top: Index, bottom: Index) -> Bool {
+  var found = Set.of([top]), waiting: List<Index> = [top]
+  while waiting.pop() is some(index) {
+    for at in stitches.neighbors(index) {
+      if found.has(at) or not sequins[index].lies_on(sequins[at]) { continue }
+      found.add(at)
+      waiting.push(at)
+    }
+  }
+
+  found.has(bottom)
+}
+
+test "after strokes that cross, a sequin is painted over one that lies on it only in a ring" {
+  var cushion = plain_cushion()
+  _ = stroke(edit cushion, :comb, (30.0, 75.0), (70.0, 15.0))
+  _ = stroke(edit cushion, :comb, (30.0, 15.0), (80.0, 70.0))
+  _ = stroke(edit cushion, :finger, (15.0, 50.0), (95.0, 40.0))
+
+  sequins = cushion.fabric.sequins
+  var is_painted = List.filled(count, false)
+  for index in layers.from_the_top(sequins) {
+    is_painted[index] = true
+    for at in stitches.neighbors(index) {
+      is_late = not is_painted[at] and sequins[at].lies_on(sequins[index])
+      expect not is_late or weighs_on(sequins, index, at)
+    }
+  }
 }

@@ -1,12 +1,13 @@
 // The frame loop, which moves the cushion on and paints it.
 import browser
-import ./cushion { Cushion, Flip, Glint, Picture, Report }
+import ./cushion { Cushion, Flip, Report }
 import ./design { Design }
 import ./dyes
 import ./fabric { Tally }
 import ./hand { Hand }
 import ./lettering
 import ./lighting
+import ./painting { Glint, Picture }
 import ./play
 import ./resolution { Resolution }
 import ./rustle

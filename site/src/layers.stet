@@ -2,7 +2,8 @@ import ./sequin { Sequin }
 import ./stitches { Index, count, neighbors }
 
 // Lists every sequin once, after all those that lie on it. Sequins can overlap in a ring, like the
-// flaps of a box, and then one of the ring has to come too early.
+// flaps of a box, and then one of the ring has to come too early. Painting rings exactly would cut
+// disks into pieces, which looks worse.
 pub fn from_the_top(sequins: [Sequin]) -> List<Index> {
   var order = List<Index>(), waiting = List<Index>(), is_found = List.filled(count, false)
   for start in 0..count {

@@ -2,7 +2,7 @@
 // edges.
 import browser
 import ./color { white }
-import ./cushion { Glint }
+import ./painting { Glint }
 import ./pillow { scene }
 import ./sparks { Spark }
 
