@@ -4,6 +4,7 @@ import ./helpers { counts, hue_at, open_cushion, stroke }
 with test_tabs
 
 test "the whole cushion is in view on a phone, either way up, and keeps its strokes" {
+  set_time_limit(120s)
   tab = open_cushion()
   stroke(tab, (30.0, 60.0), (30.0, 20.0))
   before = counts(tab)

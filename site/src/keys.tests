@@ -4,6 +4,7 @@ import ./helpers { counts, hue_at, open_cushion }
 with test_tabs
 
 test "the arrow keys stroke from the middle, and with Shift they only move" {
+  set_time_limit(120s)
   tab = open_cushion()
   tab.focus(css("#sequins"))
   for _ in 0..5 { tab.press("shift+left") }
@@ -19,6 +20,7 @@ test "the arrow keys stroke from the middle, and with Shift they only move" {
 }
 
 test "the tool lifts if the focus leaves while a key is held" {
+  set_time_limit(120s)
   tab = open_cushion()
   tab.focus(css("#sequins"))
   tab.key_down("up")

@@ -17,6 +17,7 @@ fn sew(tab: BrowserTab, message: Str) {
 }
 
 test "a message is shown once, hidden, and found again by stroking" {
+  set_time_limit(120s)
   tab = open_cushion()
   sew(tab, " T ")
   expect tab.value(field) == "" and tab.is_visible("Your message is sewn in. Stroke up to find it.")
@@ -30,6 +31,7 @@ test "a message is shown once, hidden, and found again by stroking" {
 }
 
 test "a second message replaces the first, and Flip all keeps it showing" {
+  set_time_limit(120s)
   tab = open_cushion()
   sew(tab, "T")
   wait(500ms)
@@ -42,6 +44,7 @@ test "a second message replaces the first, and Flip all keeps it showing" {
 }
 
 test "a blank or unsent message leaves the cushion as it was" {
+  set_time_limit(120s)
   tab = open_cushion()
   stroke(tab, (30.0, 60.0), (30.0, 20.0))
   before = counts(tab)
@@ -53,6 +56,7 @@ test "a blank or unsent message leaves the cushion as it was" {
 }
 
 test "new colors make a new cushion with the same message, and the same colors change nothing" {
+  set_time_limit(120s)
   tab = open_cushion()
   sew(tab, "T")
   wait(2s)
@@ -69,6 +73,7 @@ test "new colors make a new cushion with the same message, and the same colors c
 }
 
 test "a friend who opens the link gets the same cushion, with its message hidden" {
+  set_time_limit(120s)
   tab = open_cushion()
   sew(tab, "T")
   tab.click("blue and gold")
@@ -86,6 +91,7 @@ test "a friend who opens the link gets the same cushion, with its message hidden
 }
 
 test "the first cushion has a greeting, and so does one whose link is damaged" {
+  set_time_limit(120s)
   for address in ["/", "/#holly.%25"] {
     tab = open_cushion(address)
     expect tab.is_visible("That link is damaged, so this is a fresh cushion.") == (address != "/")

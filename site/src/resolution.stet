@@ -1,7 +1,7 @@
 // Chooses how wide a picture to paint while the cushion is moving, so that a slow device gets a
 // softer picture and not a jerky one.
 
-const narrowest = 640
+const narrowest = 800
 const widest = 2400
 const step = 80
 const frames_to_judge = 8

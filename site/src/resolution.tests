@@ -12,7 +12,7 @@ fn settled(milliseconds: F64, sharp: Int) -> Resolution {
 
 expect settled(1.0, 1900).width(1900, true) == 1900
 expect settled(9.0, 1900).width(1900, true) == 1200
-expect settled(90.0, 1900).width(1900, true) == 640
+expect settled(90.0, 1900).width(1900, true) == 800
 expect settled(90.0, 1900).width(1900, false) == 1900
 expect settled(90.0, 390).width(390, true) == 390
 expect Resolution().width(0, false) == 80

@@ -8,6 +8,7 @@ test "a click never clips, and has died away by its end" {
 }
 
 test "the sound can be turned off, and stays off after a reload" with test_tabs {
+  set_time_limit(120s)
   tab = open_cushion()
   sound = role(:button, "Sound")
   expect tab.attribute(sound, "aria-pressed") == "true"

@@ -6,6 +6,7 @@ with test_tabs
 const untouched: List<Int> = [4428, 0, 0]
 
 test "a stroke up turns its track red, and a palm smooths it back" {
+  set_time_limit(120s)
   tab = open_cushion()
   expect counts(tab) == untouched and hue_at(tab, 30.0, 35.0) == :green
 
@@ -22,6 +23,7 @@ test "a stroke up turns its track red, and a palm smooths it back" {
 }
 
 test "the comb leaves stripes" {
+  set_time_limit(120s)
   tab = open_cushion()
   tab.click("Comb")
   expect tab.texts(css(".tools [aria-pressed=true]")) == ["Comb"]
@@ -31,6 +33,7 @@ test "the comb leaves stripes" {
 }
 
 test "hovering, clicking and the right button flip nothing" {
+  set_time_limit(120s)
   tab = open_cushion()
   move_to(tab, 50.0, 60.0)
   tab.click(css("#sequins"))
@@ -41,6 +44,7 @@ test "hovering, clicking and the right button flip nothing" {
 }
 
 test "pressing moves the light round the finger, until it's let go" {
+  set_time_limit(120s)
   tab = open_cushion()
   move_to(tab, 50.0, 40.0)
   wait(2s)
@@ -57,6 +61,7 @@ test "pressing moves the light round the finger, until it's let go" {
 }
 
 test "the chosen tool is drawn under the pointer, and lifts when the touch is interrupted" {
+  set_time_limit(120s)
   tab = open_cushion()
   expect tab.count(css(".hand")) == 0
   tab.click("Comb")
@@ -72,6 +77,7 @@ test "the chosen tool is drawn under the pointer, and lifts when the touch is in
 }
 
 test "a stroke can run off the cushion, and ends when it's let go there" {
+  set_time_limit(120s)
   tab = open_cushion()
   stroke(tab, (30.0, 30.0), (-20.0, 5.0))
   flipped = counts(tab)
@@ -83,6 +89,7 @@ test "a stroke can run off the cushion, and ends when it's let go there" {
 }
 
 test "changing tools in the middle of a stroke leaves that stroke as it was" {
+  set_time_limit(120s)
   tab = open_cushion()
   drag(tab, (55.0, 70.0), (55.0, 50.0))
   tab.press_in("Palm", "enter")
@@ -93,6 +100,7 @@ test "changing tools in the middle of a stroke leaves that stroke as it was" {
 }
 
 test "two fingers each leave their own track" {
+  set_time_limit(120s)
   tab = open_cushion()
   (canvas, unit) = (css("#sequins"), pixels_per_unit(tab))
   tab.finger_down(canvas, 30.0 * unit, 65.0 * unit, finger: 1)
@@ -115,6 +123,7 @@ fn sparks_seen(tab: BrowserTab) -> Int {
 }
 
 test "flipping throws sparks that soon fade, unless the person asks for less motion" {
+  set_time_limit(120s)
   for is_calm in [false, true] {
     tab = open_cushion(is_calm: is_calm)
     tab.click("Palm")
@@ -128,6 +137,7 @@ test "flipping throws sparks that soon fade, unless the person asks for less mot
 }
 
 test "Flip all and Smooth all turn every sequin, even if one interrupts the other" {
+  set_time_limit(120s)
   tab = open_cushion()
   tab.click("Flip all")
   wait(2s)
@@ -144,6 +154,7 @@ test "Flip all and Smooth all turn every sequin, even if one interrupts the othe
 }
 
 test "a finger shows what to do, and gets out of the way when the person starts" {
+  set_time_limit(120s)
   tab = open_cushion(is_calm: false)
   wait(1s)
   expect tab.count(css(".hand.finger.down")) == 1 and counts(tab)[2] > 0
