@@ -101,3 +101,14 @@ test "the first cushion has a greeting, and so does one whose link is damaged" {
     tab.close()
   }
 }
+
+test "changing colors while a message is on show doesn't smooth the new cushion later" {
+  set_time_limit(120s)
+  tab = open_cushion()
+  sew(tab, "T")
+  tab.click("blue and gold")
+  stroke(tab, (25.0, 70.0), (25.0, 30.0))
+  stroked = counts(tab)
+  wait(3s)
+  expect stroked[2] > 100 and counts(tab) == stroked
+}

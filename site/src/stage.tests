@@ -76,6 +76,35 @@ test "the chosen tool is drawn under the pointer, and lifts when the touch is in
   expect tab.count(css(".hand.down")) == 0
 }
 
+test "a stroke ends if the person goes to another tab in the middle of it" {
+  set_time_limit(120s)
+  tab = open_cushion()
+  drag(tab, (30.0, 60.0), (30.0, 40.0))
+  expect tab.count(css(".hand.down")) == 1
+  tab.hide()
+  tab.show()
+  wait(300ms)
+  expect tab.count(css(".hand.down")) == 0
+}
+
+// How much starlight there is along a line through the upper left, where the lamp is mirrored.
+fn starlight_seen(tab: BrowserTab) -> List<Int> {
+  unit = pixels_per_unit(tab)
+  List.filled_by(20, step => {
+    tab.color_at(css("#sparks"), (11.0 + 18.0 + F64(step)) * unit, (8.8 + 29.0) * unit).a
+  })
+}
+
+test "the brightest sequins have stars, which move as the lamp follows the pointer" {
+  set_time_limit(120s)
+  tab = open_cushion()
+  before = starlight_seen(tab)
+  expect before.sum() > 0
+  move_to(tab, 100.0, 80.0)
+  wait(1s)
+  expect starlight_seen(tab) != before
+}
+
 test "a stroke can run off the cushion, and ends when it's let go there" {
   set_time_limit(120s)
   tab = open_cushion()
@@ -162,7 +191,10 @@ test "a finger shows what to do, and gets out of the way when the person starts"
   wait(2s)
   expect tab.count(css(".hand.down")) == 0 and hue_at(tab, 73.0, 20.0) == :green
 
+  // The right button doesn't count as a start.
   tab.reload()
+  wait(300ms)
+  tab.right_click(css("#sequins"))
   wait(3s)
   expect tab.count(css(".hand.down")) == 0 and hue_at(tab, 73.0, 20.0) == :red
 }
