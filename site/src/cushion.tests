@@ -142,6 +142,41 @@ test "a flipped sequin is painted above its stitch, over the neighbors that it l
   expect face_seen(seen, stitch + Vector { y: 2.2 }) == :front
 }
 
+// How far below a stitch the blue in a picture reaches, or how far above, which is negative.
+fn reach_of_blue(seen: Picture, stitch: Vector) -> F64 {
+  (column, row) = ((stitch.x * 10.0).to_int_clamped(), (stitch.y * 10.0).to_int_clamped())
+  var reach = 0.0
+  for y in row - 30..row + 30 {
+    pixel = seen.pixels[y * seen.width + column]
+    offset = (F64(y) + 0.5) / 10.0 - stitch.y
+    is_blue = ((pixel >> 16) & 0xff) > ((pixel >> 8) & 0xff)
+    if is_blue and offset.abs() > reach.abs() { reach = offset }
+  }
+
+  reach
+}
+
+test "frame by frame, a sequin is painted rising, standing on edge and falling on its other side" {
+  set_time_limit(120s)
+  index = 40 * 54 + 27
+  var colors = List.filled(count, green_and_red)
+  colors[index] = Colors { front: hex(0x0000ff), back: hex(0x0000ff) }
+  var cushion = sew(colors), reaches = List<F64>()
+  cushion.motion.push(index, :back, 260.0)
+  for _ in 0..20 {
+    seen = picture(cushion, Vector { x: -0.3, y: -0.3 }, 1100)
+    reach = reach_of_blue(seen, cushion.seats[index].position.flat())
+    Sequin { face, lift, .. } = cushion.fabric.sequins[index]
+    side = if face == :front { 1.0 } else { -1.0 }
+    expect reach.is_near(side * 1.7 * F64(lift).to_radians().cos(), 0.35)
+    reaches.push(reach)
+    _ = advance(edit cushion, [], 1.0 / 60.0)
+  }
+
+  expect reaches[0] > 1.6 and reaches[19] < -1.6
+  expect reaches.any(reach => 0.0 < reach.abs() < 0.4)
+}
+
 // Whether a chain of sequins, each lying on the next, leads from one down to the other.
 fn weighs_on(sequins: [Sequin], top: Index, bottom: Index) -> Bool {
   var found = Set.of([top]), waiting: List<Index> = [top]

@@ -182,6 +182,27 @@ test "Flip all and Smooth all turn every sequin, even if one interrupts the othe
   expect counts(tab) == untouched
 }
 
+// How many of 120 points show the cloth, in a band 12 deep that's level with `y`.
+fn cloth_seen(tab: BrowserTab, y: F64) -> Int {
+  unit = pixels_per_unit(tab)
+  points = List.filled_by(120, step => (45.0 + F64(step % 20), y - 6.0 + 0.1 * F64(step)))
+  points.count(((across, down)) => {
+    tab.color_at(css("#sequins"), across * unit, down * unit).a < 128
+  })
+}
+
+test "either wave stands the sequins on edge as it passes, so that the cloth shows between them" {
+  set_time_limit(120s)
+  tab = open_cushion()
+  for (button, crest) in [("Flip all", 37.0), ("Smooth all", 51.0)] {
+    tab.click(button)
+    wait(600ms)
+    expect counts(tab)[1] > 100 and cloth_seen(tab, crest) > 3
+    wait(2s)
+    expect counts(tab)[1] == 0 and cloth_seen(tab, crest) == 0
+  }
+}
+
 test "a finger shows what to do, and gets out of the way when the person starts" {
   set_time_limit(120s)
   tab = open_cushion(is_calm: false)

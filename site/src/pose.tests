@@ -1,0 +1,69 @@
+import random
+import ./color { hex }
+import ./lighting { usual_lamp }
+import ./pillow
+import ./sequin { Colors, Face, Lift, on_edge }
+import ./stitches { Stitch, count }
+
+const green_and_red = Colors { front: hex(0x00ff00), back: hex(0xff0000) }
+
+// A stitch at the origin, on cloth that faces the viewer.
+const level_seat = Seat {
+  position: Vector3 {},
+  across: Vector3 { x: 1.0 },
+  down: Vector3 { y: 1.0 },
+}
+
+fn drawn(face: Face, lift: Lift, seat: Seat = level_seat, quirk: Quirk = Quirk {}) -> Disk {
+  posed = Sequin { stitch: Stitch { row: 0, across: 0 }, colors: green_and_red, face, lift }
+  disk(posed, seat, Dent {}, quirk, usual_lamp)
+}
+
+fn tip(seen: Disk) -> Vector { seen.shape.center + seen.shape.along }
+fn hole(seen: Disk) -> Vector { seen.shape.center - seen.shape.along * hole_offset }
+
+// A round disk has a roundness of 1, and a line has 0.
+fn roundness(seen: Disk) -> F64 { seen.shape.along.length() / seen.shape.across.length() }
+
+test "a sequin is drawn at its lift, as a disk that's hinged at its hole would be seen" {
+  for (face, side) in [(Face.front, 1.0), (Face.back, -1.0)] {
+    for lift in 0..on_edge {
+      (seen, foreshortening) = (drawn(face, lift), F64(lift).to_radians().cos())
+      expect roundness(seen).is_near(foreshortening, 0.02)
+      expect (tip(seen) - Vector { y: side * 1.7 * foreshortening }).length() < 0.05
+      expect seen.shape.across == drawn(face, 0).shape.across
+    }
+  }
+}
+
+test "a sequin that's counted as on edge is drawn as a bright sliver, and doesn't vanish" {
+  for face in Face.all {
+    for lift in on_edge..=upright {
+      expect 0.1 < roundness(drawn(face, lift)) < 0.21
+      expect drawn(face, lift).sheen.level > drawn(face, 0).sheen.level
+    }
+  }
+}
+
+test "all over the cushion, a sequin stays at its stitch and swings over without a jump" {
+  set_time_limit(120s)
+  var rng = random.new(1)
+  for index, seat in pillow.seats() {
+    quirk = Quirk.random(edit rng)
+    stitch = seat.position.flat()
+    rising = [0, 30, 60, 90].map(lift => drawn(:front, lift, seat: seat, quirk: quirk))
+    falling = [90, 60, 30, 0].map(lift => drawn(:back, lift, seat: seat, quirk: quirk))
+    swing = rising + falling
+
+    // Where the cloth slopes, a raised sequin is seen a little downhill of its stitch.
+    expect swing.all(seen => (hole(seen) - stitch).length() < 1.0)
+    expect [rising[0], falling[3]].all(seen => (hole(seen) - stitch).length() < 0.1)
+
+    for step in 1..4 {
+      expect roundness(rising[step]) < 0.9 * roundness(rising[step - 1])
+      expect roundness(falling[step - 1]) < 0.9 * roundness(falling[step])
+    }
+
+    expect (rising[3].shape.center - falling[0].shape.center).length() < 0.3
+  }
+}
