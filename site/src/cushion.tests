@@ -1,5 +1,7 @@
 import ./color { hex }
+import ./dyes { Colorway, dye }
 import ./layers
+import ./lighting
 import ./sequin { Sequin, on_edge }
 
 const green_and_red = Colors { front: hex(0x00ff00), back: hex(0xff0000) }
@@ -175,6 +177,30 @@ test "frame by frame, a sequin is painted rising, standing on edge and falling o
 
   expect reaches[0] > 1.6 and reaches[19] < -1.6
   expect reaches.any(reach => 0.0 < reach.abs() < 0.4)
+}
+
+fn look_alike(one: Cushion, other: Cushion) -> Bool {
+  picture(one, lighting.usual_lamp, 330) == picture(other, lighting.usual_lamp, 330)
+}
+
+test "no pixel or glint gives a message away, even from raised sequins, until they go over" {
+  set_time_limit(120s)
+  for colorway in Colorway.all {
+    // These are letters, an emoji's own color, one that would be lost on the backs, and no ink.
+    inks: List<Color?> = [colorway.lettering, hex(0x004080), colorway.back.from, none]
+    var lettered = sew(dye(colorway, List.filled_by(count, index => inks[index / 9 % 4])))
+    var blank = sew(dye(colorway, List.filled(count, none)))
+    expect look_alike(lettered, blank)
+
+    nudge: List<Touch> = [:press(1, :palm, on_scene(110, 110)), :drag(1, on_scene(110, 105))]
+    expect advance(edit lettered, nudge, 0.1) == advance(edit blank, nudge, 0.1)
+    expect lettered.fabric.sequins.count(each => each.lift > 30) > 50
+    expect look_alike(lettered, blank)
+
+    onward: List<Touch> = [:drag(1, on_scene(110, 80))]
+    expect advance(edit lettered, onward, 0.1).tally == advance(edit blank, onward, 0.1).tally
+    expect not look_alike(lettered, blank)
+  }
 }
 
 // Whether a chain of sequins, each lying on the next, leads from one down to the other.

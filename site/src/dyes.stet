@@ -23,24 +23,53 @@ pub table Colorway | front: Ombre                       | back: Ombre           
 
 pub fn Colorway.label(self) -> Text { "{@front.name} and {@back.name}" }
 
-// Gives each sequin its own two colors, since no two come out of the dye quite alike. The stencil
-// has the message's color at each stitch, and nothing of it may show on the fronts.
-pub fn dye(colorway: Colorway, stencil: [Color?]) -> List<Colors> {
-  require stencil.size == count
+// Two colors that are this far apart are easy to tell from each other.
+const contrast = 130
 
+// Gives each sequin its own two colors, since no two come out of the dye quite alike.
+fn unlettered(colorway: Colorway) -> List<Colors> {
   var rng = random.new(1), dyed = List<Colors>()
   for index in 0..count {
     place = pillow.on_cloth(stitch_at(index))
     share = (0.5 + 0.25 * (place.x + place.y) + 0.14 * rng.normal()).clamp(0.0, 1.0)
-    back = printed(stencil[index], colorway.back.at(share), colorway.lettering)
-    dyed.push(Colors { front: colorway.front.at(share), back })
+    dyed.push(Colors { front: colorway.front.at(share), back: colorway.back.at(share) })
   }
 
   dyed
 }
 
+// Prints a message on the backs. The stencil has the message's color at each stitch.
+pub fn dye(colorway: Colorway, stencil: [Color?]) -> List<Colors> {
+  require stencil.size == count
+  spec plain = unlettered(colorway)
+  claim result.size == count
+  claim every i in 0..count { result[i].front == plain[i].front }
+  claim every i in 0..count {
+    match stencil[i] {
+      none => result[i].back == plain[i].back
+      some(ink) => {
+        is_lost = ink.distance_to(plain[i].back) < contrast
+        result[i].back == if is_lost { colorway.lettering } else { ink }
+      }
+    }
+  }
+
+  var dyed = unlettered(colorway)
+  for index in 0..count {
+    dyed[index].back = printed(stencil[index], dyed[index].back, colorway.lettering)
+  }
+
+  dyed
+}
+
+// The harm to rule out is a message that can be read without stroking.
+pub proof fn fronts_give_nothing_away(colorway: Colorway, one: [Color?], other: [Color?]) {
+  require one.size == count, other.size == count
+  claim every i in 0..count { dye(colorway, one)[i].front == dye(colorway, other)[i].front }
+}
+
 // An emoji keeps its own colors, unless they'd be lost against the ground, as a red heart's would.
 fn printed(ink: Color?, ground: Color, lettering: Color) -> Color {
   color = ink else return ground
-  if color.distance_to(ground) < 130 { lettering } else { color }
+  if color.distance_to(ground) < contrast { lettering } else { color }
 }

@@ -1,5 +1,5 @@
-import test_tabs { BrowserTab, css, wait }
-import ./helpers { Hue, counts, hue_at, open_cushion, stroke }
+import test_tabs { BrowserTab, TestColor, css, wait }
+import ./helpers { Hue, counts, hue_at, open_cushion, pixels_per_unit, stroke }
 
 with test_tabs
 
@@ -28,6 +28,43 @@ test "a message is shown once, hidden, and found again by stroking" {
   expect counts(tab) == [4428, 0, 0] and hues(tab).all(hue => hue == :green)
   stroke(tab, (41.0, 70.0), (41.0, 18.0))
   expect hues(tab) == [:yellow, :green, :green, :red, :green]
+}
+
+// Pixels from all over the part of the cushion that a message can cover.
+fn samples(tab: BrowserTab) -> List<TestColor> {
+  unit = pixels_per_unit(tab)
+  List.filled_by(120, step => {
+    (x, y) = (15.0 + 7.0 * F64(step % 12), 14.0 + 0.5 * F64(step))
+    tab.color_at(css("#sequins"), x * unit, y * unit)
+  })
+}
+
+test "a smooth cushion looks exactly the same with the greeting, an emoji or no message" {
+  set_time_limit(120s)
+  var smooth = List<List<TestColor>>(), flipped = List<List<TestColor>>()
+  for address in ["/#holly.", "/", "/#holly.8J-YgA"] {
+    tab = open_cushion(address)
+    smooth.push(samples(tab))
+    tab.click("Flip all")
+    wait(2s)
+    flipped.push(samples(tab))
+    tab.close()
+  }
+
+  expect smooth[1] == smooth[0] and smooth[2] == smooth[0]
+
+  // The samples do fall on the messages.
+  expect flipped[1] != flipped[0] and flipped[2] != flipped[0] and flipped[2] != flipped[1]
+}
+
+test "a hidden message isn't spelled out on the page, in its title or in its address" {
+  set_time_limit(120s)
+  tab = open_cushion()
+  tab.type(field, "MARRY")
+  expect tab.screen().contains("MARRY")
+  tab.press_in(field, "enter")
+  wait(300ms)
+  expect [tab.screen(), tab.title(), tab.address()].all(text => not text.contains("MARRY"))
 }
 
 test "a second message replaces the first, and Flip all keeps it showing" {

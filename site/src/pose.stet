@@ -1,9 +1,10 @@
 // Works out the disk that a sequin appears as.
 import random { Rng }
+import ./color { Color }
 import ./lighting
 import ./pillow { Seat }
 import ./raster { Disk, Ellipse }
-import ./sequin { Sequin, upright }
+import ./sequin { Colors, Sequin, upright }
 import ./stitches { hole_offset }
 import ./stuffing { Dent }
 import ./vector { Vector, Vector3 }
@@ -26,6 +27,8 @@ const radius = 1.05
 const half_thickness = 0.17
 
 pub fn disk(sequin: Sequin, undented: Seat, dent: Dent, quirk: Quirk, lamp: Vector) -> Disk {
+  claim result.color == if sequin.face == :front { sequin.colors.front } else { sequin.colors.back }
+
   seat = dented(undented, dent)
   outward = seat.across.cross(seat.down).unit()
   degrees = resting_degrees + F64(sequin.lift) * (1.0 - resting_degrees / F64(upright))
@@ -49,6 +52,21 @@ pub fn disk(sequin: Sequin, undented: Seat, dent: Dent, quirk: Quirk, lamp: Vect
     color: sequin.color(),
     sheen,
   }
+}
+
+// A sequin that's front up is drawn the same whatever is on its back, even in its shape and sheen.
+pub proof fn hides_the_back(
+  sequin: Sequin,
+  other_back: Color,
+  seat: Seat,
+  dent: Dent,
+  quirk: Quirk,
+  lamp: Vector,
+) {
+  require sequin.face == :front
+
+  spec other = Sequin { ..sequin, colors: Colors { ..sequin.colors, back: other_back } }
+  claim identical(disk(other, seat, dent, quirk, lamp), disk(sequin, seat, dent, quirk, lamp))
 }
 
 // A dent tilts the cloth, and draws it in toward the hand.
