@@ -25,6 +25,11 @@ pub unique type Cushion {
   spare_ticks: F64 = 0.0,
 }
 
+// Whether this is the same cushion as `earlier`, and its sequins have only moved by the rules.
+pub spec fn Cushion.follows_from(self, earlier: Cushion) -> Bool {
+  @fabric.follows_from(earlier.fabric)
+}
+
 // Each hand has an id, since several fingers can be down at once.
 pub type Touch =
   | press(id: Int, tool: Tool, at: Vector)
@@ -39,6 +44,10 @@ pub data Flip { at: Vector, face: Face, color: Color }
 pub data Report { is_moving: Bool, tally: Tally, hands: List<Hand>, flips: List<Flip> }
 
 export fn sew(colors: [Colors]) -> Cushion {
+  claim every i, each in result.fabric.sequins {
+    each.colors == colors[i] and each.face == :front and each.lift == 0
+  }
+
   var rng = random.new(2)
   Cushion {
     fabric: Fabric(colors),
@@ -51,6 +60,13 @@ export fn sew(colors: [Colors]) -> Cushion {
 
 // Applies the touches since the last frame, and then lets some time pass.
 export fn advance(edit cushion: Cushion, touches: [Touch], seconds: F64) -> Report {
+  claim cushion.follows_from(old cushion)
+  claim result.tally == cushion.fabric.tally()
+
+  // Sequins move only as time passes, so no touch can turn them all in an instant.
+  claim never uses Fabric.tilt except [Motion.tick]
+  claim never uses Fabric.flip except [Motion.tick]
+
   for touch in touches { cushion.feel(touch) }
   hands = cushion.hands.values()
   for index, seat in cushion.seats {

@@ -122,6 +122,45 @@ test "whatever two hands do at once, it settles, and a sweep turns every sequin"
     == if last == :front { Tally { fronts: count } } else { Tally { backs: count } }
 }
 
+// Lets one tick pass, and checks what each sequin did in it. Returns how many went over.
+fn watch_tick(edit cushion: Cushion, touches: [Touch]) -> Int {
+  before = copy cushion.fabric.sequins
+  report = advance(edit cushion, touches, 1.0 / ticks_per_second)
+  var flips = List<Flip>()
+  for index, now in cushion.fabric.sequins {
+    was = before[index]
+    if now == was { continue }
+    expect (now.colors, now.stitch) == (was.colors, was.stitch)
+    expect (now.lift - was.lift).abs() <= 6
+    if now.face == was.face { continue }
+
+    expect (was.lift, now.lift) == (90, 90)
+    color = if now.face == :back { green_and_red.back } else { green_and_red.front }
+    flips.push(Flip { at: cushion.seats[index].position.flat(), face: now.face, color })
+  }
+
+  expect report.flips == flips
+  flips.size
+}
+
+test "tick by tick, under hands and waves at once, each sequin swings and reports its flips" {
+  set_time_limit(120s)
+  var cushion = plain_cushion()
+  (left, right) = (on_scene(60, 110), on_scene(160, 110))
+  turns: List<List<Touch>> = [
+    [:press(0, :palm, left), :drag(0, on_scene(80, 10)), :press(1, :comb, right)],
+    [:sweep(:back), :drag(1, on_scene(100, 20))],
+    [:sweep(:front), :drag(0, left), :release(1)],
+    [:drag(0, right), :release(0)],
+  ]
+
+  for touches in turns {
+    var flipped = watch_tick(edit cushion, touches)
+    for _ in 0..60 { flipped += watch_tick(edit cushion, []) }
+    expect flipped > 100
+  }
+}
+
 // The strongest of a picture's red and green at a point of the scene.
 fn face_seen(seen: Picture, at: Vector) -> Face {
   pixel = seen.pixels[(at.y * 10.0).to_int_clamped() * seen.width + (at.x * 10.0).to_int_clamped()]

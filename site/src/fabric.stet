@@ -1,26 +1,55 @@
 // The rules of the cushion. Other modules can read the sequins, but can only move one by `tilt` or
-// `flip`, so the claims here hold whatever a hand does.
+// `flip`. They could still swap in another fabric, and a claim of `follows_from` rules that out.
 import ./sequin { Colors, Face, Lift, Sequin, clear, on_edge, resting_on, room_under, upright }
 import ./stitches { Index, count, neighbors, stitch_at }
 
-pub type Fabric { pub readonly sequins: List<Sequin>, flips: Int }
+pub type Fabric {
+  pub readonly sequins: List<Sequin>,
+  flips: Int,
+  // Every way that the sequins have lain since they were sewn, move by move. Only proofs have this.
+  history: ProofOnly<List<List<Sequin>>>,
+}
   claim @sequins.size == count
   claim every i in 0..count { @sequins[i].stitch == stitch_at(i) }
-  // No sequin is ever raised through one that's lying on it.
-  claim every a in @sequins {
-    every b in @sequins {
-      if a.lies_on(b) { a.lift >= resting_on(b.lift) }
-    }
-  }
+  claim none_is_raised_through(@sequins)
   // Where two sequins lean toward each other, there's never a tie for which is on top.
   claim every a in @sequins {
     a.layer <= @flips and every b in @sequins {
       if a.face != b.face { a.layer != b.layer }
     }
   }
+  claim @history.size > 0 and @history[@history.size - 1] == @sequins
+  claim every step in 1..@history.size { is_lawful_move(@history[step - 1], @history[step]) }
+  claim every method { @follows_from(old self) }
   claim every method { keeps_colors_and_stitches(old @sequins, @sequins) }
   claim every method { flips_only_upright_and_uncovered(old @sequins, @sequins) }
   claim every method { nothing_passes_through(old @sequins, @sequins) }
+
+// Whether this is the same fabric as `earlier`, after some more lawful moves. One that's newly sewn
+// isn't, however alike it looks, and nor is a copy from before then.
+pub spec fn Fabric.follows_from(self, earlier: Fabric) -> Bool {
+  @history.size >= earlier.history.size
+    and (every step, sequins in earlier.history { @history[step] == sequins })
+    and keeps_colors_and_stitches(earlier.sequins, @sequins)
+}
+
+spec fn is_lawful_move(was: [Sequin], now: [Sequin]) -> Bool {
+  was.size == count
+    and now.size == count
+    and keeps_colors_and_stitches(was, now)
+    and flips_only_upright_and_uncovered(was, now)
+    and nothing_passes_through(was, now)
+    and none_is_raised_through(now)
+}
+
+// No sequin is ever raised through one that's lying on it.
+spec fn none_is_raised_through(sequins: [Sequin]) -> Bool {
+  every a in sequins {
+    every b in sequins {
+      if a.lies_on(b) { a.lift >= resting_on(b.lift) }
+    }
+  }
+}
 
 spec fn keeps_colors_and_stitches(was: [Sequin], now: [Sequin]) -> Bool {
   every i in 0..count {
@@ -62,7 +91,7 @@ pub fn Fabric.new(colors: [Colors]) -> Fabric {
     sequins.push(Sequin { stitch: stitch_at(index), colors: colors[index] })
   }
 
-  Fabric { sequins, flips: 0 }
+  Fabric { sequins, flips: 0, history: proof_only([sequins]) }
 }
 
 // Whether `moving` could have this lift without passing through `other`.
@@ -110,6 +139,7 @@ pub fn Fabric.tilt(edit self, index: Index, wanted: Lift) -> Lift {
   (lowest, highest) = @lift_range(index)
   lift = wanted.clamp(lowest, highest)
   @sequins[index].lift = lift
+  @history = proof_only(@history + [@sequins])
   lift
 }
 
@@ -131,6 +161,7 @@ pub fn Fabric.flip(edit self, index: Index) -> Bool {
   if neighbors(index).any(at => is_in_the_way(@sequins[at], moving)) { return false }
   @flips += 1
   @sequins[index] = Sequin { ..moving, face: moving.face.opposite(), layer: @flips }
+  @history = proof_only(@history + [@sequins])
   true
 }
 

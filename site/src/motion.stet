@@ -55,6 +55,14 @@ pub fn Motion.push(edit self, index: Index, toward: Face, degrees: F64) {
 pub fn Motion.hold(edit self, index: Index, is_held: Bool) { @swings[index].is_held = is_held }
 
 pub fn Motion.tick(edit self, edit fabric: Fabric, edit stir: Stir) {
+  claim fabric.follows_from(old fabric)
+
+  // Going over takes a tick of its own, so a sequin can't rise, flip and fall between two ticks.
+  claim every i, each in fabric.sequins {
+    was = old fabric.sequins[i]
+    if each.face != was.face { was.lift == upright and each.lift == upright }
+  }
+
   for index in 0..count {
     (face, lift) = (fabric.sequins[index].face, fabric.sequins[index].lift)
     asked = replace(edit @swings[index].asked, 0)
