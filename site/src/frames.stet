@@ -32,6 +32,12 @@ type Display {
   is_moving: Bool = true,
   is_painted: Bool = false,
 }
+  claim every method { @carries_on_from(old self) }
+
+// The cushion on show is only ever exchanged for one of another design.
+spec fn Display.carries_on_from(self, earlier: Display) -> Bool {
+  if @design == earlier.design { @cushion.follows_from(earlier.cushion) }
+}
 
 task run {
   await next_draw()
@@ -41,14 +47,19 @@ task run {
   var sparks = Sparks()
   var last_frame = await Window.next_frame()
   play.start_afresh()
+  spec var last_shown = display
   loop {
+    // No other proof needs this. It holds the loop itself to the rule that Display's methods keep.
+    invariant display.carries_on_from(last_shown)
+
+    spec last_shown = display
     now = await Window.next_frame()
 
     // A hidden tab gets no frames, so a long gap counts as a short one.
     seconds = (now - last_frame).clamp(0.0, 100.0) / 1000.0
     last_frame = now
 
-    if display.design != workshop.chosen { display.change_to(workshop.chosen) }
+    display.change_to(workshop.chosen)
     var flips = List<Flip>()
     if display.advance(seconds) is some(report) {
       @tally = report.tally
@@ -77,6 +88,7 @@ fn sewn_from(design: Design) -> Cushion {
 }
 
 fn Display.change_to(edit self, design: Design) {
+  if design == @design { return }
   @design = design
   @cushion = sewn_from(design)
   @is_moving = true
