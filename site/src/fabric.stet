@@ -79,6 +79,19 @@ spec fn nothing_passes_through(was: [Sequin], now: [Sequin]) -> Bool {
   }
 }
 
+// The rules above only bind sequins that lie on each other, so they'd let two pass through each
+// other if `lies_on` had missed that they touch.
+pub proof fn every_overlap_has_one_on_top(fabric: Fabric, one: Index, other: Index) {
+  require one != other
+
+  spec a = fabric.sequins[one]
+  spec b = fabric.sequins[other]
+  claim a.overlaps(b) == (a.lies_on(b) or b.lies_on(a))
+  claim not (a.lies_on(b) and b.lies_on(a))
+
+  sequin.overlap_is_noticed(a, b)
+}
+
 // Sews a fabric whose sequins all lie flat, front up.
 pub fn Fabric.new(colors: [Colors]) -> Fabric {
   require colors.size == count

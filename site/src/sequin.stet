@@ -1,6 +1,6 @@
 // One sequin, and what it means for it to lie on another.
 import ./color { Color }
-import ./stitches { Stitch, are_adjacent, are_neighbors }
+import ./stitches { Stitch, are_adjacent, are_neighbors, hole_offset, row_spacing }
 
 pub const upright = 90
 
@@ -50,9 +50,46 @@ pub fn Sequin.lies_on(self, other: Sequin) -> Bool {
   are_neighbors(@stitch, other.stitch) and @layer > other.layer
 }
 
+// These are in hundredths of a radius, so that a proof can work in whole numbers.
+const radius = 100
+const row_step = (row_spacing * 100.0).round().to_int_clamped()
+const hole_to_center = (hole_offset * 100.0).round().to_int_clamped()
+
+spec fn Sequin.center_down(self) -> Int {
+  @stitch.row * row_step + if @face == :front { hole_to_center } else { -hole_to_center }
+}
+
+// Whether two disks would overlap if they lay flat. This goes by their sizes and places alone, so
+// it's a check on `lies_on`.
+pub spec fn Sequin.overlaps(self, other: Sequin) -> Bool {
+  across = (Int(@stitch.across) - other.stitch.across) * radius
+  down = @center_down() - other.center_down()
+  across * across + down * down < (2 * radius) * (2 * radius)
+}
+
+pub proof fn overlap_is_noticed(a: Sequin, b: Sequin) {
+  require a.stitch != b.stitch
+  require (Int(a.stitch.row) + a.stitch.across) % 2 == 0,
+    (Int(b.stitch.row) + b.stitch.across) % 2 == 0
+  require a.face == b.face or a.layer != b.layer
+  claim a.overlaps(b) == (a.lies_on(b) or b.lies_on(a))
+
+  spec rows = Int(a.stitch.row) - b.stitch.row
+  spec columns = Int(a.stitch.across) - b.stitch.across
+  prove if a.overlaps(b) {
+    -2 < columns < 2 and -200 < a.center_down() - b.center_down() < 200
+  }
+
+  prove if a.overlaps(b) { -3 <= rows <= 3 }
+}
+
 // The least lift that a sequin can have while it lies on one with this lift. It's less than the
 // lift beneath, since the upper one only touches with its tip.
-pub fn resting_on(beneath: Lift) -> Lift { beneath * 3 / 5 }
+pub fn resting_on(beneath: Lift) -> Lift {
+  claim 5 * result <= 3 * beneath < 5 * (result + 1)
+
+  beneath * 3 / 5
+}
 
 // The most lift that a sequin can have under one with this lift.
 pub fn room_under(above: Lift) -> Lift {
