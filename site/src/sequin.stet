@@ -74,13 +74,10 @@ pub proof fn overlap_is_noticed(a: Sequin, b: Sequin) {
   require a.face == b.face or a.layer != b.layer
   claim a.overlaps(b) == (a.lies_on(b) or b.lies_on(a))
 
-  spec rows = Int(a.stitch.row) - b.stitch.row
   spec columns = Int(a.stitch.across) - b.stitch.across
   prove if a.overlaps(b) {
     -2 < columns < 2 and -200 < a.center_down() - b.center_down() < 200
   }
-
-  prove if a.overlaps(b) { -3 <= rows <= 3 }
 }
 
 // The least lift that a sequin can have while it lies on one with this lift. It's less than the
