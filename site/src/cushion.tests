@@ -183,6 +183,28 @@ test "a flipped sequin is painted above its stitch, over the neighbors that it l
   expect face_seen(seen, stitch + Vector { y: 2.2 }) == :front
 }
 
+test "every sequin is painted at its own stitch in its own color, on either side" {
+  set_time_limit(120s)
+  var rng = random.new(5)
+  channels = List.filled_by(count, _ => rng.below(3))
+  primaries = [hex(0xff0000), hex(0x00ff00), hex(0x0000ff)]
+  var cushion =
+    sew(channels.map(at => Colors { front: primaries[at], back: primaries[(at + 1) % 3] }))
+  for face in Face.all {
+    _ = advance(edit cushion, [:sweep(face)], 0.0)
+    _ = settle(edit cushion)
+
+    // This lamp is too far off to whiten any of them.
+    seen = picture(cushion, Vector { x: 9.0 }, 1100)
+    for index, seat in cushion.seats {
+      at = (seat.position + seat.down * if face == :front { 1.1 } else { -1.1 }).flat() * 10.0
+      pixel = seen.pixels[at.y.to_int_clamped() * seen.width + at.x.to_int_clamped()]
+      strongest = [0, 1, 2].max_by(channel => (pixel >> (8 * channel)) & 0xff)
+      expect strongest == (channels[index] + Int(face)) % 3
+    }
+  }
+}
+
 // How far below a stitch the blue in a picture reaches, or how far above, which is negative.
 fn reach_of_blue(seen: Picture, stitch: Vector) -> F64 {
   (column, row) = ((stitch.x * 10.0).to_int_clamped(), (stitch.y * 10.0).to_int_clamped())
@@ -239,6 +261,18 @@ test "no pixel or glint gives a message away, even from raised sequins, until th
     onward: List<Touch> = [:drag(1, on_scene(110, 80))]
     expect advance(edit lettered, onward, 0.1).tally == advance(edit blank, onward, 0.1).tally
     expect not look_alike(lettered, blank)
+  }
+}
+
+test "a star is only put on a sequin that's dazzling in the picture" {
+  seen = picture(plain_cushion(), lighting.usual_lamp, 1100)
+  expect seen.glints.size > 10
+  for glint in seen.glints {
+    at = glint.at * 10.0
+    pixel = seen.pixels[at.y.to_int_clamped() * seen.width + at.x.to_int_clamped()]
+
+    // These sequins have no blue of their own, so any that's there is glare.
+    expect ((pixel >> 16) & 0xff) > 40
   }
 }
 

@@ -23,3 +23,18 @@ test "in every colorway, the two sides and the letters can be told apart" {
     }
   }
 }
+
+test "each side shades across the cushion, and few sequins match the next one" {
+  for colorway in Colorway.all {
+    dyed = dye(colorway, blank)
+    for (side, first, last) in [
+      (colorway.front, dyed[0].front, dyed[count - 1].front),
+      (colorway.back, dyed[0].back, dyed[count - 1].back),
+    ] {
+      expect first.distance_to(side.from) < first.distance_to(side.to)
+      expect last.distance_to(side.to) < last.distance_to(side.from)
+    }
+
+    expect List.filled_by(count - 1, at => dyed[at] == dyed[at + 1]).count(it => it) < count / 10
+  }
+}

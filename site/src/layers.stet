@@ -5,12 +5,22 @@ import ./stitches { Index, count, neighbors }
 // flaps of a box, and then one of the ring has to come too early. Painting rings exactly would cut
 // disks into pieces, which looks worse.
 pub fn from_the_top(sequins: [Sequin]) -> List<Index> {
+  claim every index in 0..count { result.has(index) }
+
   var order = List<Index>(), waiting = List<Index>(), is_found = List.filled(count, false)
   for start in 0..count {
+    invariant every i in 0..count {
+      if i < start or is_found[i] { order.has(i) }
+    }
+
     if is_found[start] { continue }
     is_found[start] = true
     waiting.push(start)
     while waiting.last() is some(index) {
+      invariant every i in 0..count {
+        if i <= start or is_found[i] { order.has(i) or waiting.has(i) }
+      }
+
       cover = neighbors(index)
         .first_where(at => { not is_found[at] and sequins[at].lies_on(sequins[index]) })
 

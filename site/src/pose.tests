@@ -14,9 +14,12 @@ const level_seat = Seat {
   down: Vector3 { y: 1.0 },
 }
 
+fn posed(face: Face, lift: Lift) -> Sequin {
+  Sequin { stitch: Stitch { row: 0, across: 0 }, colors: green_and_red, face, lift }
+}
+
 fn drawn(face: Face, lift: Lift, seat: Seat = level_seat, quirk: Quirk = Quirk {}) -> Disk {
-  posed = Sequin { stitch: Stitch { row: 0, across: 0 }, colors: green_and_red, face, lift }
-  disk(posed, seat, Dent {}, quirk, usual_lamp)
+  disk(posed(face, lift), seat, Dent {}, quirk, usual_lamp)
 }
 
 fn tip(seen: Disk) -> Vector { seen.shape.center + seen.shape.along }
@@ -65,5 +68,28 @@ test "all over the cushion, a sequin stays at its stitch and swings over without
     }
 
     expect (rising[3].shape.center - falling[0].shape.center).length() < 0.3
+  }
+}
+
+// The lift at which a sequin is brightest, short of standing on edge.
+fn flashes_at(face: Face, lamp: Vector) -> Int? {
+  lifts = List.filled_by(on_edge, lift => lift)
+  lifts.max_by(lift => disk(posed(face, lift), level_seat, Dent {}, Quirk {}, lamp).sheen.level)
+}
+
+test "a swinging sequin flashes as it turns to face the lamp" {
+  // A tilt of 0.5 is 30 degrees, and a sequin at rest is propped up by 3.
+  expect flashes_at(:front, Vector { y: -0.5 }) == 28
+  expect flashes_at(:back, Vector { y: 0.5 }) == 28
+}
+
+test "each side of a dent mirrors a lamp that's beyond the other side" {
+  for (x, y) in [(0.3, 0.0), (-0.3, 0.0), (0.0, 0.3), (0.0, -0.3)] {
+    downhill = Vector { x, y }
+    levels = [downhill, downhill * -1.0].map(lamp => {
+      disk(posed(:front, 0), level_seat, Dent { slope: downhill }, Quirk {}, lamp).sheen.level
+    })
+
+    expect levels[0] > 1.5 * levels[1]
   }
 }
