@@ -79,6 +79,30 @@ test "a flick that takes one frame misses nothing on its way" {
   expect share_flipped(cushion, 52.0, 58.0) > 0.9
 }
 
+test "a finger that creeps holds up what it has raised, so it flips its track too" {
+  var cushion = plain_cushion()
+  _ = advance(edit cushion, [:press(1, :finger, Vector { x: 55.0, y: 50.0 })], 0.0)
+  for step in 1..=40 {
+    _ = advance(edit cushion, [:drag(1, Vector { x: 55.0, y: 50.0 - 0.4 * F64(step) })], 0.1)
+  }
+
+  _ = advance(edit cushion, [:release(1)], 0.0)
+  expect settle(edit cushion).backs > 40
+}
+
+test "the sequins swing just as fast at any frame rate, even when frames are shorter than ticks" {
+  set_time_limit(120s)
+  after_a_while = [16, 128, 512].map(rate => {
+    var cushion = plain_cushion()
+    _ = advance(edit cushion, [:sweep(:back)], 0.0)
+    for _ in 0..rate / 4 { expect advance(edit cushion, [], 1.0 / F64(rate)).is_moving }
+    copy cushion.fabric.sequins
+  })
+
+  expect after_a_while[0].any(each => each.face == :back)
+  expect after_a_while.all(sequins => sequins == after_a_while[0])
+}
+
 test "a comb leaves stripes" {
   var cushion = plain_cushion()
   _ = stroke(edit cushion, :comb, (55.0, 70.0), (55.0, 20.0))
@@ -97,29 +121,48 @@ type Step = press(Bool, Tool, u8, u8) | drag(Bool, u8, u8) | release(Bool) | swe
 
 fn on_scene(x: u8, y: u8) -> Vector { Vector { x: F64(x) / 2.0, y: F64(y) / 2.5 } }
 
+fn Step.touches(self) -> List<Touch> {
+  match self {
+    :press(id, tool, x, y) => [:press(Int(id), tool, on_scene(x, y))]
+    :drag(id, x, y) => [:drag(Int(id), on_scene(x, y))]
+    :release(id) => [:release(Int(id))]
+    :sweep(toward) => [:sweep(toward)]
+    :wait => []
+  }
+}
+
 test "whatever two hands do at once, it settles, and a sweep turns every sequin" (
   steps: [Step; 12],
   last: Face,
 ) {
   set_time_limit(120s)
   var cushion = plain_cushion()
-  for step in steps {
-    touches: List<Touch> = match step {
-      :press(id, tool, x, y) => [:press(Int(id), tool, on_scene(x, y))]
-      :drag(id, x, y) => [:drag(Int(id), on_scene(x, y))]
-      :release(id) => [:release(Int(id))]
-      :sweep(toward) => [:sweep(toward)]
-      :wait => []
-    }
-
-    _ = advance(edit cushion, touches, 0.03)
-  }
+  for step in steps { _ = advance(edit cushion, step.touches(), 0.03) }
 
   expect advance(edit cushion, [:release(0), :release(1)], 0.0).hands.is_empty()
   _ = settle(edit cushion)
   _ = advance(edit cushion, [:sweep(last)], 0.0)
   expect settle(edit cushion)
     == if last == :front { Tally { fronts: count } } else { Tally { backs: count } }
+}
+
+test "a sweep turns every sequin even if others are still swinging, and hands rest on them" (
+  steps: [Step; 8],
+  last: Face,
+) {
+  set_time_limit(120s)
+  var cushion = plain_cushion()
+  _ = advance(
+    edit cushion,
+    [:press(0, :palm, on_scene(110, 180)), :press(1, :comb, on_scene(60, 60))],
+    0.0,
+  )
+  for step in steps { _ = advance(edit cushion, step.touches(), 0.05) }
+
+  _ = advance(edit cushion, [:sweep(last)], 2.0)
+  _ = advance(edit cushion, [:release(0), :release(1)], 0.0)
+  _ = settle(edit cushion)
+  expect cushion.fabric.sequins.all(each => each.face == last and each.lift == 0)
 }
 
 // Lets one tick pass, and checks what each sequin did in it. Returns how many went over.

@@ -19,6 +19,25 @@ test "the arrow keys stroke from the middle, and with Shift they only move" {
   expect tab.count(css(".hand.down")) == 0
 }
 
+test "down smooths and right goes right, but the browser keeps its own shortcuts" {
+  set_time_limit(120s)
+  tab = open_cushion()
+  tab.click("Flip all")
+  wait(2s)
+  tab.focus(css("#sequins"))
+  for keys in ["ctrl+down", "alt+down", "meta+down"] { tab.press(keys) }
+  wait(1s)
+  expect counts(tab) == [0, 0, 4428] and tab.count(css(".hand")) == 0
+
+  for _ in 0..5 { tab.press("shift+right") }
+  tab.key_down("down")
+  for _ in 0..5 { tab.key_repeat("down") }
+  tab.key_up("down")
+  wait(1s)
+  expect [(75.0, 56.0), (75.0, 32.0), (35.0, 56.0)].map(((x, y)) => hue_at(tab, x, y))
+    == [:green, :red, :red]
+}
+
 test "the tool lifts if the focus leaves while a key is held" {
   set_time_limit(120s)
   tab = open_cushion()

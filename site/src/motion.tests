@@ -81,6 +81,14 @@ test "a snug thread leaves its sequin standing, until another push knocks it ove
   expect (it.pose(middle), it.pose(middle - 54)) == ((:back, 0), (:front, 0))
 }
 
+test "a snug thread catches its sequin just when that's counted as on edge" {
+  for (push, rests_at) in [(77.0, 0), (78.0, 78), (85.0, 85)] {
+    var it = patch(stiffness: 100.0)
+    it.motion.push(0, :back, push)
+    expect it.settle() == [] and it.pose(0) == (:front, rests_at)
+  }
+}
+
 test "a sequin stays raised only while it's held" {
   var it = patch()
   it.motion.hold(0, true)

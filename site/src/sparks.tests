@@ -16,6 +16,14 @@ test "sparks fly the way that the sequins swung, and are gone in a second" {
   }
 }
 
+test "a spark starts at the sequin that threw it, and has its color" {
+  flip = Flip { at: Vector { x: 30.0, y: 70.0 }, face: :back, color: hex(0xffd257) }
+  var sparks = Sparks()
+  sparks.advance(List.filled(50, flip), 0.1)
+  expect not sparks.flying.is_empty()
+  expect sparks.flying.all(spark => spark.at == flip.at and spark.flip.color == flip.color)
+}
+
 test "a flood of flips keeps about 150 sparks in the air, at any frame rate" (rate: u8) {
   var sparks = Sparks()
   frames = 30 + Int(rate)

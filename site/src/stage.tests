@@ -105,6 +105,21 @@ test "the brightest sequins have stars, which move as the lamp follows the point
   expect starlight_seen(tab) != before
 }
 
+test "the stars twinkle, unless the person asks for less motion" {
+  set_time_limit(120s)
+  for is_calm in [false, true] {
+    tab = open_cushion(is_calm: is_calm)
+
+    // This calls off the demonstration, and then the lamp and the dent come to rest.
+    tab.click(css("#sequins"))
+    wait(3s)
+    before = starlight_seen(tab)
+    wait(600ms)
+    expect before.sum() > 0 and (starlight_seen(tab) == before) == is_calm
+    tab.close()
+  }
+}
+
 test "a stroke can run off the cushion, and ends when it's let go there" {
   set_time_limit(120s)
   tab = open_cushion()
