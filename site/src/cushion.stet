@@ -24,6 +24,8 @@ pub unique type Cushion {
   // Time that has passed, but is less than a whole tick.
   spare_ticks: F64 = 0.0,
 }
+  // Hands and waves only push. They leave the moving to `Motion.tick`.
+  claim every method { @fabric.sequins == old @fabric.sequins }
 
 // Whether this is the same cushion as `earlier`, and its sequins have only moved by the rules.
 pub spec fn Cushion.follows_from(self, earlier: Cushion) -> Bool {
