@@ -149,3 +149,10 @@ test "changing colors while a message is on show doesn't smooth the new cushion 
   wait(3s)
   expect stroked[2] > 100 and counts(tab) == stroked
 }
+
+test "the opening demonstration doesn't uncover a friend's message" {
+  set_time_limit(120s)
+  tab = open_cushion("/#holly.TUFSUlkgTUU_", is_calm: false)
+  wait(3s)
+  expect counts(tab) == [4428, 0, 0]
+}
