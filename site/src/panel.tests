@@ -156,3 +156,37 @@ test "the opening demonstration doesn't uncover a friend's message" {
   wait(3s)
   expect counts(tab) == [4428, 0, 0]
 }
+
+// The ways to come by a cushion that has somebody's message on it.
+type Arrival = opened | reloaded | pasted | gone_back_to | recolored | sewn_and_recolored
+
+const with_a_t = "/#holly.VA"
+
+// The last step is taken after `pause`, while whatever the one before it began may be going on.
+fn arrive(way: Arrival, pause: Duration) -> BrowserTab {
+  first_address = if way is :pasted | :sewn_and_recolored { "/" } else { with_a_t }
+  tab = open_cushion(first_address, is_calm: false)
+  tab.set_frame_rate(5)
+  if way == :gone_back_to { tab.visit("/#sugar.") }
+  if way == :sewn_and_recolored { sew(tab, "T") }
+
+  wait(pause)
+  match way {
+    :opened => {}
+    :reloaded => tab.reload()
+    :pasted => tab.visit(with_a_t)
+    :gone_back_to => tab.back()
+    :recolored | :sewn_and_recolored => tab.click("blue and gold")
+  }
+
+  tab
+}
+
+test "however and whenever a message arrives, no sequin moves until the person moves it" {
+  set_time_limit(120s)
+  tab = arrive(each(Arrival.all), each(0ms, 1s))
+  for _ in 0..8 {
+    wait(400ms)
+    expect counts(tab) == [4428, 0, 0]
+  }
+}
