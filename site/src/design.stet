@@ -6,7 +6,12 @@ pub const longest_message = 30
 
 pub type Message = Text where it.char_count() <= longest_message
 
-pub data Design { colorway: Colorway = :holly, message: Message = "HELLO YOU ♥" }
+const greeting: Message = "HELLO YOU ♥"
+
+pub data Design { colorway: Colorway = :holly, message: Message = greeting }
+
+// Whether somebody has hidden a message of their own in it.
+pub fn Design.has_secret(self) -> Bool { @message != greeting and not @message.is_empty() }
 
 // The message is encoded so that whoever gets the link can't read it at a glance.
 pub fn Design.code(self) -> Text { "{@colorway.name}.{codec.base64_url(@message)}" }

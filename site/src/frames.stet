@@ -46,7 +46,7 @@ task run {
   var display = Display { design: workshop.chosen, cushion: sewn_from(workshop.chosen) }
   var sparks = Sparks()
   var last_frame = await Window.next_frame()
-  play.start_afresh()
+  play.start_afresh(workshop.chosen)
   spec var last_shown = display
   loop {
     // No other proof needs this. It holds the loop itself to the rule that Display's methods keep.

@@ -190,3 +190,18 @@ test "however and whenever a message arrives, no sequin moves until the person m
     expect counts(tab) == [4428, 0, 0]
   }
 }
+
+test "a link that's pasted while a message is on show isn't smoothed later, and can be sewn on" {
+  set_time_limit(120s)
+  tab = open_cushion()
+  sew(tab, "T")
+  tab.visit("/#holly.TA")
+  stroke(tab, (25.0, 70.0), (25.0, 30.0))
+  stroked = counts(tab)
+  wait(3s)
+  expect 100 < stroked[2] < 200 and counts(tab) == stroked
+
+  sew(tab, "T")
+  wait(2s)
+  expect hues(tab) == [:yellow, :yellow, :yellow, :red, :red]
+}

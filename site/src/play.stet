@@ -1,6 +1,7 @@
 // What the person is doing to the cushion.
 import math { tau }
 import ./cushion { Touch }
+import ./design { Design }
 import ./hand { Hand, Tool }
 import ./sequin { Face }
 import ./vector { Vector }
@@ -60,9 +61,12 @@ pub action show_and_hide() {
   @touches.push(:sweep(:front))
 }
 
-pub fn start_afresh() {
+// Call this for each new cushion. The demonstration is a real stroke, so it would give a secret away.
+pub fn start_afresh(design: Design) {
   show_and_hide.stop()
-  demonstrate()
+  stop_demonstrating()
+  @touches.retain(touch => touch is :release(_))
+  if not design.has_secret() { demonstrate() }
 }
 
 // No browser gives a pointer this id.

@@ -17,16 +17,28 @@ task report_damaged_link {
   toasts.show("That link is damaged, so this is a fresh cushion.", kind: :warning)
 }
 
+// A link that's pasted into the address bar changes the design without loading the page again, and
+// so do Back and Forward.
+task follow_address {
+  restart on @chosen
+
+  if router.arrival == :back_forward { play.start_afresh(@chosen) }
+}
+
 pub fn hide(message: Message) {
-  choose(Design { ..@chosen, message })
+  change_to(Design { ..@chosen, message })
   play.show_and_hide()
   toasts.show("Your message is sewn in. Stroke up to find it.", kind: :success)
 }
 
 pub fn choose_colors(colorway: Colorway) {
-  if colorway == @chosen.colorway { return }
-  choose(Design { ..@chosen, colorway })
-  play.start_afresh()
+  change_to(Design { ..@chosen, colorway })
+}
+
+fn change_to(design: Design) {
+  if design == @chosen { return }
+  choose(design)
+  play.start_afresh(design)
 }
 
 fn choose(design: Design) { router.replace("#{design.code()}") }
