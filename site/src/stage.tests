@@ -234,3 +234,13 @@ test "a finger shows what to do, and gets out of the way when the person starts"
   wait(3s)
   expect tab.count(css(".hand.down")) == 0 and hue_at(tab, 73.0, 20.0) == :red
 }
+
+test "the pointer is still seen if the colors change in the middle of a stroke" {
+  set_time_limit(120s)
+  tab = open_cushion()
+  drag(tab, (55.0, 70.0), (55.0, 50.0))
+  tab.press_in("blue and gold", "enter")
+  move_to(tab, 55.0, 20.0)
+  wait(300ms)
+  expect tab.count(css(".hand")) == 1
+}
