@@ -244,3 +244,29 @@ test "the pointer is still seen if the colors change in the middle of a stroke" 
   wait(300ms)
   expect tab.count(css(".hand")) == 1
 }
+
+type Change = colors | message | link
+
+test "a stroke ends with its cushion, however that's changed, and the next one starts as usual" {
+  set_time_limit(120s)
+  tab = open_cushion()
+  drag(tab, (55.0, 70.0), (55.0, 50.0))
+  match each(Change.all) {
+    :colors => tab.press_in("blue and gold", "enter")
+    :message => {
+      tab.paste("Hide a message on the backs", "T")
+      tab.press("enter")
+      wait(4s)
+    }
+    :link => tab.visit("/#sugar.")
+  }
+
+  move_to(tab, 55.0, 20.0)
+  wait(1s)
+  expect (tab.count(css(".hand")), tab.count(css(".hand.down"))) == (1, 0)
+  expect counts(tab) == untouched
+
+  tab.pointer_up()
+  stroke(tab, (30.0, 50.0), (30.0, 20.0))
+  expect 90 < counts(tab)[2] < 130
+}
