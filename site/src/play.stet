@@ -45,6 +45,10 @@ pub fn release(id: Int) {
   @touches.push(:release(id))
 }
 
+fn release_all() {
+  for id in copy @held_ids { release(id) }
+}
+
 pub fn sweep(toward: Face) {
   stop_demonstrating()
   show_and_hide.stop()
@@ -65,6 +69,7 @@ pub action show_and_hide() {
 pub fn start_afresh(design: Design) {
   show_and_hide.stop()
   stop_demonstrating()
+  release_all()
   @touches.retain(touch => touch is :release(_))
   if not design.has_secret() { demonstrate() }
 }
@@ -110,6 +115,6 @@ pub fn take_touches() -> List<Touch> {
 task release_on_blur {
   loop {
     await Window.wait_for(["blur"])
-    for id in copy @held_ids { release(id) }
+    release_all()
   }
 }
