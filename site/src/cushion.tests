@@ -349,3 +349,33 @@ test "after strokes that cross, a sequin is painted over one that lies on it onl
     }
   }
 }
+
+// Each pair of sequins that overlap and lie flat, with the one that's painted on top first.
+fn flat_overlaps_as_painted(sequins: [Sequin]) -> Set<(Index, Index)> {
+  var pairs = Set<(Index, Index)>(), is_painted = List.filled(count, false)
+  for index in layers.from_the_top(sequins) {
+    is_painted[index] = true
+    for at in stitches.neighbors(index) {
+      (one, other) = (sequins[index], sequins[at])
+      if is_painted[at] or one.lift > 0 or other.lift > 0 { continue }
+      if one.lies_on(other) or other.lies_on(one) { pairs.add((index, at)) }
+    }
+  }
+
+  pairs
+}
+
+test "sequins that lie flat don't trade places in the picture as a palm crosses other strokes" {
+  set_time_limit(120s)
+  var cushion = plain_cushion()
+  _ = stroke(edit cushion, :comb, (30.0, 75.0), (70.0, 15.0))
+  _ = stroke(edit cushion, :palm, (15.0, 50.0), (95.0, 40.0))
+  _ = advance(edit cushion, [:press(1, :palm, Vector { x: 20.0, y: 25.0 })], 0.0)
+  for frame in 1..=40 {
+    before = flat_overlaps_as_painted(cushion.fabric.sequins)
+    to = Vector { x: 20.0 + 2.0 * F64(frame), y: 25.0 + 1.3 * F64(frame) }
+    _ = advance(edit cushion, [:drag(1, to)], 1.0 / 60.0)
+    after = flat_overlaps_as_painted(cushion.fabric.sequins)
+    expect before.count(((upper, lower)) => after.has((lower, upper))) == 0
+  }
+}
