@@ -65,7 +65,8 @@ pub action show_and_hide() {
   @touches.push(:sweep(:front))
 }
 
-// Call this for each new cushion. The demonstration is a real stroke, so it would give a secret away.
+// Call this for each new cushion. The demonstration is a real stroke, so it would give a secret
+// away.
 pub fn start_afresh(design: Design) {
   show_and_hide.stop()
   stop_demonstrating()

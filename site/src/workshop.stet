@@ -31,9 +31,7 @@ pub fn hide(message: Message) {
   toasts.show("Your message is sewn in. Stroke up to find it.", kind: :success)
 }
 
-pub fn choose_colors(colorway: Colorway) {
-  change_to(Design { ..@chosen, colorway })
-}
+pub fn choose_colors(colorway: Colorway) { change_to(Design { ..@chosen, colorway }) }
 
 fn change_to(design: Design) {
   if design == @chosen { return }
