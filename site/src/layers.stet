@@ -5,7 +5,13 @@ import ./stitches { Index, count, neighbors }
 // flaps of a box, and then one of the ring has to come too early. Painting rings exactly would cut
 // disks into pieces, which looks worse.
 pub fn from_the_top(sequins: [Sequin]) -> List<Index> {
+  require sequins.size == count
   claim every index in 0..count { result.has(index) }
+
+  // No sequin is painted over one that lies on it.
+  claim every later in 0..result.size {
+    every earlier in 0..later { not sequins[result[later]].lies_on(sequins[result[earlier]]) }
+  }
 
   var order = List<Index>(), waiting = List<Index>(), is_found = List.filled(count, false)
   for start in 0..count {
