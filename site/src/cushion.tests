@@ -319,21 +319,7 @@ test "a star is only put on a sequin that's dazzling in the picture" {
   }
 }
 
-// Whether a chain of sequins, each lying on the next, leads from one down to the other.
-fn weighs_on(sequins: [Sequin], top: Index, bottom: Index) -> Bool {
-  var found = Set.of([top]), waiting: List<Index> = [top]
-  while waiting.pop() is some(index) {
-    for at in stitches.neighbors(index) {
-      if found.has(at) or not sequins[index].lies_on(sequins[at]) { continue }
-      found.add(at)
-      waiting.push(at)
-    }
-  }
-
-  found.has(bottom)
-}
-
-test "after strokes that cross, a sequin is painted over one that lies on it only in a ring" {
+test "after strokes that cross, no sequin is painted over one that lies on it" {
   var cushion = plain_cushion()
   _ = stroke(edit cushion, :comb, (30.0, 75.0), (70.0, 15.0))
   _ = stroke(edit cushion, :comb, (30.0, 15.0), (80.0, 70.0))
@@ -344,8 +330,7 @@ test "after strokes that cross, a sequin is painted over one that lies on it onl
   for index in layers.from_the_top(sequins) {
     is_painted[index] = true
     for at in stitches.neighbors(index) {
-      is_late = not is_painted[at] and sequins[at].lies_on(sequins[index])
-      expect not is_late or weighs_on(sequins, index, at)
+      expect is_painted[at] or not sequins[at].lies_on(sequins[index])
     }
   }
 }

@@ -5,19 +5,12 @@ import ./stitches { Index, count, neighbors, stitch_at }
 
 pub type Fabric {
   pub readonly sequins: List<Sequin>,
-  flips: Int,
   // Every way that the sequins have lain since they were sewn, move by move. Only proofs have this.
   history: ProofOnly<List<List<Sequin>>>,
 }
   claim @sequins.size == count
   claim every i in 0..count { @sequins[i].stitch == stitch_at(i) }
   claim none_is_raised_through(@sequins)
-  // Where two sequins lean toward each other, there's never a tie for which is on top.
-  claim every a in @sequins {
-    a.layer <= @flips and every b in @sequins {
-      if a.face != b.face { a.layer != b.layer }
-    }
-  }
   claim @history.size > 0 and @history[@history.size - 1] == @sequins
   claim every step in 1..@history.size { is_lawful_move(@history[step - 1], @history[step]) }
   claim every method { @follows_from(old self) }
@@ -104,7 +97,7 @@ pub fn Fabric.new(colors: [Colors]) -> Fabric {
     sequins.push(Sequin { stitch: stitch_at(index), colors: colors[index] })
   }
 
-  Fabric { sequins, flips: 0, history: proof_only([sequins]) }
+  Fabric { sequins, history: proof_only([sequins]) }
 }
 
 // Whether `moving` could have this lift without passing through `other`.
@@ -156,24 +149,22 @@ pub fn Fabric.tilt(edit self, index: Index, wanted: Lift) -> Lift {
   lift
 }
 
-// Whether `other` keeps an upright sequin from going over, by hanging low over its stitch.
-fn is_in_the_way(other: Sequin, standing: Sequin) -> Bool {
-  other.hangs_over(standing) and other.lift < clear
-}
-
 // Tips an upright sequin over to its other side, where it's still upright. Returns false, and does
-// nothing, if it isn't upright or has to wait for a neighbor.
+// nothing, if it isn't upright or has to wait for a neighbor that it's going under.
 pub fn Fabric.flip(edit self, index: Index) -> Bool {
   spec was = old @sequins[index]
-  claim result == (was.lift == upright and not (old @sequins).any(it => is_in_the_way(it, was)))
+  spec would_fit = every other in old @sequins { fits(was.turned_over(), upright, other) }
+  claim result == (was.lift == upright and would_fit)
+  claim if result { @sequins[index] == was.turned_over() }
   claim if result { @sequins[index].face != was.face } else { identical(self, old self) }
   claim every i in 0..count { i == index or @sequins[i] == old @sequins[i] }
 
-  moving = @sequins[index]
-  if moving.lift < upright { return false }
-  if neighbors(index).any(at => is_in_the_way(@sequins[at], moving)) { return false }
-  @flips += 1
-  @sequins[index] = Sequin { ..moving, face: moving.face.opposite(), layer: @flips }
+  turned = @sequins[index].turned_over()
+  if turned.lift < upright { return false }
+  is_blocked =
+    neighbors(index).any(at => @sequins[at].lies_on(turned) and @sequins[at].lift < clear)
+  if is_blocked { return false }
+  @sequins[index] = turned
   @history = proof_only(@history + [@sequins])
   true
 }

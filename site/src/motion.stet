@@ -114,8 +114,9 @@ fn Motion.ask_for_room(edit self, fabric: Fabric, index: Index, goal: Lift) {
 
 fn Motion.go_over(edit self, edit fabric: Fabric, index: Index, edit stir: Stir) {
   // Those that are clear already are asked too, or each would drop back while the other rose.
+  turned = fabric.sequins[index].turned_over()
   for at in neighbors(index) {
-    if fabric.sequins[at].hangs_over(fabric.sequins[index]) { @swings[at].ask(clear) }
+    if fabric.sequins[at].lies_on(turned) { @swings[at].ask(clear) }
   }
 
   edit swing = @swings[index]

@@ -63,6 +63,19 @@ test "a sequin waits for those on top, and has lifted them clear when it goes ov
   expect it.pose(middle + 54) == (:front, 0)
 }
 
+test "a sequin that's smoothed toward one that's back up lifts it, and goes under" {
+  var it = patch()
+  beyond = middle + 2 * columns
+  for index in [middle, beyond] { it.motion.push(index, :back, 200.0) }
+  expect it.settle().sorted() == [middle, beyond]
+
+  it.motion.push(middle, :front, 200.0)
+  while it.pose(middle).0 == :back { expect it.tick().is_moving }
+  expect it.pose(beyond) == (:back, 54)
+  expect it.settle() == [] and it.fabric.sequins.all(each => each.lift == 0)
+  expect it.fabric.sequins[beyond].lies_on(it.fabric.sequins[middle])
+}
+
 test "a sequin that isn't pushed past upright falls back" {
   var it = patch()
   it.motion.push(middle, :back, 85.0)

@@ -17,18 +17,13 @@ pub fn Face.opposite(self) -> Face {
 
 pub data Colors { front: Color, back: Color }
 
-pub data Sequin {
-  stitch: Stitch,
-  colors: Colors,
-  face: Face = :front,
-  lift: Lift = 0,
-  // Of two sequins that lean toward each other, the one that flipped later has the higher layer.
-  layer: Int = 0,
-}
+pub data Sequin { stitch: Stitch, colors: Colors, face: Face = :front, lift: Lift = 0 }
 
 pub fn Sequin.color(self) -> Color {
   if @face == :front { @colors.front } else { @colors.back }
 }
+
+pub fn Sequin.turned_over(self) -> Sequin { Sequin { ..self, face: @face.opposite() } }
 
 fn Sequin.leans_toward(self, other: Sequin) -> Bool {
   match @face {
@@ -37,17 +32,13 @@ fn Sequin.leans_toward(self, other: Sequin) -> Bool {
   }
 }
 
-// Whether this one would cover the other's stitch, if it lay flat.
-pub fn Sequin.hangs_over(self, other: Sequin) -> Bool {
-  @leans_toward(other) and are_adjacent(@stitch, other.stitch)
-}
-
 // Sequins that lean the same way overlap like roof tiles. Where two lean toward each other, the one
-// that came down last is on top.
+// that's back up is on top. If either could be, they could overlap in a ring, which no order of
+// painting would show.
 pub fn Sequin.lies_on(self, other: Sequin) -> Bool {
   if not @leans_toward(other) { return false }
   if other.face == @face { return are_adjacent(@stitch, other.stitch) }
-  are_neighbors(@stitch, other.stitch) and @layer > other.layer
+  @face == :back and are_neighbors(@stitch, other.stitch)
 }
 
 // These are in hundredths of a radius, so that a proof can work in whole numbers.
@@ -71,7 +62,6 @@ pub proof fn overlap_is_noticed(a: Sequin, b: Sequin) {
   require a.stitch != b.stitch
   require (Int(a.stitch.row) + a.stitch.across) % 2 == 0,
     (Int(b.stitch.row) + b.stitch.across) % 2 == 0
-  require a.face == b.face or a.layer != b.layer
   claim a.overlaps(b) == (a.lies_on(b) or b.lies_on(a))
 
   spec columns = Int(a.stitch.across) - b.stitch.across

@@ -20,7 +20,7 @@ pub fn stitch_at(index: Index) -> Stitch {
   Stitch { row: u8(row), across: u8(2 * (index % columns) + row % 2) }
 }
 
-// A sequin that leans toward an adjacent stitch covers it.
+// A sequin that leans toward an adjacent stitch reaches past it.
 pub fn are_adjacent(a: Stitch, b: Stitch) -> Bool {
   (Int(a.row) - b.row).abs() == 1 and (Int(a.across) - b.across).abs() == 1
 }
