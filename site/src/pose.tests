@@ -93,3 +93,8 @@ test "each side of a dent mirrors a lamp that's beyond the other side" {
     expect levels[0] > 1.5 * levels[1]
   }
 }
+
+test "a sequin that stands up near the seam is drawn at its stitch" {
+  seat = pillow.seats()[27]
+  expect (hole(drawn(:front, upright, seat: seat)) - seat.position.flat()).length() < 0.1
+}
