@@ -3,7 +3,7 @@ import ./color { hex }
 import ./lighting { usual_lamp }
 import ./pillow
 import ./sequin { Colors, Face, Lift, on_edge }
-import ./stitches { Stitch, count }
+import ./stitches { Index, Stitch, count }
 
 const green_and_red = Colors { front: hex(0x00ff00), back: hex(0xff0000) }
 
@@ -58,10 +58,7 @@ test "all over the cushion, a sequin stays at its stitch and swings over without
     falling = [90, 60, 30, 0].map(lift => drawn(:back, lift, seat: seat, quirk: quirk))
     swing = rising + falling
 
-    // Where the cloth slopes, a raised sequin is seen a little downhill of its stitch.
-    expect swing.all(seen => (hole(seen) - stitch).length() < 1.0)
-    expect [rising[0], falling[3]].all(seen => (hole(seen) - stitch).length() < 0.1)
-
+    expect swing.all(seen => (hole(seen) - stitch).length() < 0.1)
     for step in 1..4 {
       expect roundness(rising[step]) < 0.9 * roundness(rising[step - 1])
       expect roundness(falling[step - 1]) < 0.9 * roundness(falling[step])
@@ -97,4 +94,22 @@ test "each side of a dent mirrors a lamp that's beyond the other side" {
 test "a sequin that stands up near the seam is drawn at its stitch" {
   seat = pillow.seats()[27]
   expect (hole(drawn(:front, upright, seat: seat)) - seat.position.flat()).length() < 0.1
+}
+
+test "wherever it's sewn and however the cloth is dented, a sequin turns about its hole" (
+  index: Index,
+  face: Face,
+  lift: Lift,
+  slope: (i8, i8),
+  seed: u8,
+) {
+  var rng = random.new(seed)
+  (seat, quirk) = (pillow.seats()[index], Quirk.random(edit rng))
+  dent = Dent {
+    depth: 9.0 * rng.float(),
+    slope: Vector { x: F64(slope.0), y: F64(slope.1) } / 128.0,
+  }
+
+  at_rest = hole(disk(posed(:front, 0), seat, dent, quirk, usual_lamp))
+  expect (hole(disk(posed(face, lift), seat, dent, quirk, usual_lamp)) - at_rest).length() < 0.1
 }
