@@ -38,7 +38,7 @@ pub fn disk(sequin: Sequin, undented: Seat, dent: Dent, quirk: Quirk, lamp: Vect
   across = (seat.across + seat.down * quirk.twist).flat()
   down = (seat.down - seat.across * quirk.twist).flat()
   along = down * (lean * max(run, half_thickness))
-  center = seat.position.flat() + along * hole_offset + outward.flat() * rise
+  center = seat.position.flat() + along * hole_offset
 
   facing = outward * run - seat.down.unit() * (lean * rise)
   tilt = facing.flat() + quirk.skew * lean
