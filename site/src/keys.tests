@@ -49,3 +49,15 @@ test "the tool lifts if the focus leaves while a key is held" {
   wait(200ms)
   expect tab.count(css(".hand")) == 0
 }
+
+test "tapping a sideways arrow leaves an unbroken track" {
+  set_time_limit(120s)
+  tab = open_cushion()
+  tab.focus(css("#sequins"))
+  for _ in 0..6 {
+    tab.press("right")
+    wait(300ms)
+  }
+
+  expect [58.0, 62.0, 66.0, 70.0, 74.0].all(x => hue_at(tab, x, 44.0) == :red)
+}
