@@ -1,5 +1,5 @@
 import test_tabs { css, wait }
-import ./helpers { counts, hue_at, open_cushion }
+import ./helpers { counts, hue_at, move_to, open_cushion }
 
 with test_tabs
 
@@ -60,4 +60,47 @@ test "tapping a sideways arrow leaves an unbroken track" {
   }
 
   expect [58.0, 62.0, 66.0, 70.0, 74.0].all(x => hue_at(tab, x, 44.0) == :red)
+}
+
+table Arrow | x: F64 | y: F64 {
+  up        | 0.0    | -4.0
+  down      | 0.0    | 4.0
+  left      | -4.0   | 0.0
+  right     | 4.0    | 0.0
+}
+
+test "with any tool, the arrows do what the mouse would along the same path, and keep their dent" {
+  set_time_limit(120s)
+  tool = each("Finger", "Comb", "Palm")
+  legs: List<Arrow> = each([:left, :up, :right], [:up, :right, :down])
+  by_mouse = open_cushion()
+  by_mouse.click(tool)
+  var (x, y) = (55.0, 44.0)
+  move_to(by_mouse, x, y)
+  by_mouse.pointer_down()
+  for arrow in legs {
+    for _ in 0..4 {
+      (x, y) = (x + arrow.x, y + arrow.y)
+      move_to(by_mouse, x, y)
+      wait(200ms)
+    }
+  }
+
+  wait(1s)
+  wanted = counts(by_mouse)[2]
+  by_mouse.close()
+
+  by_keys = open_cushion()
+  by_keys.click(tool)
+  by_keys.focus(css("#sequins"))
+  for arrow in legs {
+    for _ in 0..4 {
+      by_keys.press(arrow.name)
+      wait(200ms)
+    }
+  }
+
+  wait(1s)
+  expect wanted > 50 and (counts(by_keys)[2] - wanted).abs() <= wanted / 20
+  expect by_keys.count(css(".hand.down")) == 1
 }
