@@ -104,3 +104,15 @@ test "with any tool, the arrows do what the mouse would along the same path, and
   expect wanted > 50 and (counts(by_keys)[2] - wanted).abs() <= wanted / 20
   expect by_keys.count(css(".hand.down")) == 1
 }
+
+test "nudging the mouse while an arrow is held doesn't stroke across to it" {
+  set_time_limit(120s)
+  tab = open_cushion()
+  tab.focus(css("#sequins"))
+  tab.key_down("up")
+  move_to(tab, 15.0, 14.0)
+  tab.key_repeat("up")
+  tab.key_up("up")
+  wait(1s)
+  expect hue_at(tab, 35.0, 25.0) == :green
+}
