@@ -116,3 +116,25 @@ test "nudging the mouse while an arrow is held doesn't stroke across to it" {
   wait(1s)
   expect hue_at(tab, 35.0, 25.0) == :green
 }
+
+type Interruption = mouse_moves | mouse_leaves | finger_taps
+
+test "whatever else points at the cushion, an arrow strokes only one short step" {
+  set_time_limit(120s)
+  tab = open_cushion()
+  move_to(tab, 20.0, 80.0)
+  tab.focus(css("#sequins"))
+  tab.key_down("up")
+  match each(Interruption.all) {
+    :mouse_moves => move_to(tab, 90.0, 20.0)
+    :mouse_leaves => tab.hover("Comb")
+    :finger_taps => tab.tap(css("#sequins"))
+  }
+
+  tab.key_repeat("up")
+  tab.key_up("up")
+  wait(1s)
+
+  // A step of a finger turns over about 20 sequins, and there were two.
+  expect 0 < counts(tab)[2] < 45
+}
