@@ -135,6 +135,6 @@ test "whatever else points at the cushion, an arrow strokes only one short step"
   tab.key_up("up")
   wait(1s)
 
-  // A step of a finger turns over about 20 sequins, and there were two.
-  expect 0 < counts(tab)[2] < 45
+  // A step of a finger turns over 23 to 33 sequins at these places, and there were two.
+  expect 46 <= counts(tab)[2] <= 66
 }

@@ -11,6 +11,13 @@ fn on_scene(event: PointerEvent) -> Vector {
   Vector { x: event.x, y: event.y } * (scene.x / event.width)
 }
 
+// The arrow keys go on from wherever the pointer is, so their stroke ends if anything else moves
+// it.
+fn point_at(at: Vector?) {
+  keys.release()
+  play.point_at(at)
+}
+
 // The cushion has no context menu, which a long press would open and which swallows the release.
 pub view Stage() {
   seam = pillow.seam().map(point => "{point.x.to_fixed(2)},{point.y.to_fixed(2)}").join(" ")
@@ -27,19 +34,16 @@ pub view Stage() {
       tabindex="0"
       on.pointerdown={if event.button == 0 { play.press(event.id, on_scene(event)) }}
       on.pointermove={
-        play.point_at(on_scene(event))
+        point_at(on_scene(event))
         play.drag(event.id, on_scene(event))
       }
       on.pointerup={play.release(event.id)}
       on.pointercancel={play.release(event.id)}
-      on.pointerleave={play.point_at(none)}
+      on.pointerleave={point_at(none)}
       on.contextmenu={event.prevent_default()}
       on.keydown={keys.press(event)}
       on.keyup={keys.release()}
-      on.blur={
-        keys.release()
-        play.point_at(none)
-      }
+      on.blur={point_at(none)}
     ></canvas>
     <p id="key-hint">"The arrow keys stroke. Hold Shift to move without touching."</p>
     <svg class="cord" viewBox="0 0 {scene.x} {scene.y}" aria-hidden="true">
