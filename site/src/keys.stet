@@ -16,15 +16,17 @@ table direction(key: Str) -> Vector? {
   else         => none
 }
 
-// With Shift, the tool moves without touching.
+// The tool stays down from one key to the next, so that taps add up to a stroke. Shift lifts it,
+// and then it moves without touching.
 pub fn press(event: KeyEvent) {
+  if event.shift { release() }
   if event.ctrl or event.alt or event.meta { return }
   heading = direction(event.key) else return
   event.prevent_default()
 
   from = within_scene(play.pointer else scene / 2.0)
   to = within_scene(from + heading * step)
-  if event.shift { release() } else if not play.is_held(keyboard) { play.press(keyboard, from) }
+  if not event.shift and not play.is_held(keyboard) { play.press(keyboard, from) }
 
   play.drag(keyboard, to)
   play.point_at(to)

@@ -14,6 +14,7 @@ test "the arrow keys stroke from the middle, and with Shift they only move" {
   tab.key_down("up")
   for _ in 0..5 { tab.key_repeat("up") }
   tab.key_up("up")
+  tab.press("shift")
   wait(1s)
   expect (hue_at(tab, 35.0, 32.0), hue_at(tab, 55.0, 32.0)) == (:red, :green)
   expect tab.count(css(".hand.down")) == 0
@@ -74,6 +75,7 @@ test "with any tool, the arrows do what the mouse would along the same path, and
   tool = each("Finger", "Comb", "Palm")
   legs: List<Arrow> = each([:left, :up, :right], [:up, :right, :down])
   by_mouse = open_cushion()
+  by_mouse.set_frame_rate(10)
   by_mouse.click(tool)
   var (x, y) = (55.0, 44.0)
   move_to(by_mouse, x, y)
@@ -91,6 +93,7 @@ test "with any tool, the arrows do what the mouse would along the same path, and
   by_mouse.close()
 
   by_keys = open_cushion()
+  by_keys.set_frame_rate(10)
   by_keys.click(tool)
   by_keys.focus(css("#sequins"))
   for arrow in legs {

@@ -42,10 +42,9 @@ pub view Stage() {
       on.pointerleave={point_at(none)}
       on.contextmenu={event.prevent_default()}
       on.keydown={keys.press(event)}
-      on.keyup={keys.release()}
       on.blur={point_at(none)}
     ></canvas>
-    <p id="key-hint">"The arrow keys stroke. Hold Shift to move without touching."</p>
+    <p id="key-hint">"The arrow keys stroke. Shift lifts, and moves without touching."</p>
     <svg class="cord" viewBox="0 0 {scene.x} {scene.y}" aria-hidden="true">
       <polygon class="core" points={seam}/>
       <polygon class="beads" points={seam}/>
