@@ -1,3 +1,4 @@
+import codec
 import test_tabs { BrowserTab, TestColor, css, wait }
 import ./helpers { Hue, counts, hue_at, open_cushion, pixels_per_unit, stroke }
 
@@ -204,4 +205,12 @@ test "a link that's pasted while a message is on show isn't smoothed later, and 
   sew(tab, "T")
   wait(2s)
   expect hues(tab) == [:yellow, :yellow, :yellow, :red, :red]
+}
+
+test "three family emoji are sewn whole" {
+  set_time_limit(120s)
+  tab = open_cushion()
+  families = "👨‍👩‍👧‍👦".repeat(3)
+  sew(tab, families)
+  expect tab.address() == "/#holly.{codec.base64_url(families)}"
 }
