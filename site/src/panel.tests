@@ -214,3 +214,19 @@ test "three family emoji are sewn whole" {
   sew(tab, families)
   expect tab.address() == "/#holly.{codec.base64_url(families)}"
 }
+
+test "a message is sewn whole if it has up to 30 characters of any size, and otherwise not at all" {
+  set_time_limit(120s)
+  tab = open_cushion()
+  for letter in ["a", "é", "♥", "😀"] {
+    longest = letter.repeat(30)
+    sew(tab, longest)
+    expect tab.address() == "/#holly.{codec.base64_url(longest)}" and tab.value(field) == ""
+    expect not tab.is_visible("There's only room for 30 characters.")
+
+    too_long = "b{longest}"
+    sew(tab, too_long)
+    expect tab.address() == "/#holly.{codec.base64_url(longest)}" and tab.value(field) == too_long
+    expect tab.is_disabled("Sew it") and tab.is_visible("There's only room for 30 characters.")
+  }
+}
