@@ -108,7 +108,8 @@ header p {
   gap: 0.5rem;
 }
 
-.message label { grid-column: 1 / -1 }
+.message label,
+.message small { grid-column: 1 / -1 }
 
 .colorways {
   display: flex;

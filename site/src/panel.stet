@@ -44,6 +44,7 @@ view CombIcon() {
   </svg>
 }
 
+// The field has no `maxlength`, which counts most emoji twice and cuts them off without a word.
 pub view MessageForm() {
   var draft = ""
   live message = Message.of(unicode.trim(@draft))
@@ -59,11 +60,16 @@ pub view MessageForm() {
     <input
       id="message"
       value={edit @draft}
-      maxlength={longest_message}
+      aria-invalid={@message is none}
       placeholder="A few words, or an emoji"
       autocomplete="off"
     />
     <button class="primary" disabled={@message is none or @message == ""}>"Sew it"</button>
+    if @message is none {
+      <small class="danger" role="alert">
+        "There's only room for {longest_message} characters."
+      </small>
+    }
   </form>
 }
 
