@@ -1,4 +1,4 @@
-import test_tabs { css, wait }
+import test_tabs { BrowserTab, css, open_blank_tab, wait }
 import ./helpers { counts, hue_at, open_cushion, stroke }
 
 with test_tabs
@@ -26,4 +26,20 @@ test "nothing goes wrong when the controls are used at random" {
   tab.set_frame_rate(4)
   tab.run_random_steps(30)
   expect counts(tab).sum() == 4428
+}
+
+// A canvas's height over its width, in its own pixels. It's 300 by 150 until it's given a size.
+fn shape_of(tab: BrowserTab, canvas: Str) -> F64 {
+  width = (tab.attribute(css(canvas), "width") else "300").to_float() else panic("it's a number")
+  height = (tab.attribute(css(canvas), "height") else "150").to_float() else panic("it's a number")
+  height / width
+}
+
+test "the stars' canvas has the cushion's shape in a window that's 250 wide" {
+  set_time_limit(120s)
+  tab = open_blank_tab()
+  tab.resize(250, 600)
+  tab.visit("/")
+  wait(100ms)
+  expect shape_of(tab, "#sparks").is_near(0.8, 0.01)
 }
