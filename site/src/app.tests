@@ -43,3 +43,13 @@ test "the stars' canvas has the cushion's shape in a window that's 250 wide" {
   wait(100ms)
   expect shape_of(tab, "#sparks").is_near(0.8, 0.01)
 }
+
+test "both canvases have the cushion's shape, at sizes on either side of a new canvas's own" {
+  set_time_limit(120s)
+  (width, pixel_ratio) = each((249, 1.0), (251, 1.0), (300, 1.0), (200, 1.25), (167, 3.0))
+  tab = open_blank_tab()
+  tab.resize(width, 600, pixel_ratio: pixel_ratio)
+  tab.visit("/")
+  wait(100ms)
+  for canvas in ["#sequins", "#sparks"] { expect shape_of(tab, canvas).is_near(0.8, 0.01) }
+}
