@@ -52,9 +52,10 @@ pub fn Starlight.draw(self, glints: [Glint], sparks: [Spark], seconds: F64) {
 fn Starlight.clear(self) {
   canvas = @pen.canvas
   width = (F64(canvas.client_width) * min(window.device_pixel_ratio, 1.5)).to_int_clamped(1, 1800)
-  if canvas.width != width {
+  height = (F64(width) * scene.y / scene.x).ceil().to_int_clamped()
+  if canvas.width != width or canvas.height != height {
     canvas.width = width
-    canvas.height = (F64(width) * scene.y / scene.x).ceil()
+    canvas.height = height
   }
 
   @pen.reset_transform()
