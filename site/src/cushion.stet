@@ -27,9 +27,10 @@ pub unique type Cushion {
   // Hands and waves only push. They leave the moving to `Motion.tick`.
   claim every method { @fabric.sequins == old @fabric.sequins }
 
-// Whether this is the same cushion as `earlier`, and its sequins have only moved by the rules.
+// Whether this is the same cushion as `earlier`, and its sequins have only moved by the rules. A
+// sequin is drawn at its seat, so keeping its stitch means keeping that too.
 pub spec fn Cushion.follows_from(self, earlier: Cushion) -> Bool {
-  @fabric.follows_from(earlier.fabric)
+  @fabric.follows_from(earlier.fabric) and identical(@seats, earlier.seats)
 }
 
 // Each hand has an id, since several fingers can be down at once.
