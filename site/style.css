@@ -77,8 +77,8 @@ header p {
 
 .tools {
   display: grid;
-  grid-template-columns: repeat(3, 1fr);
-  gap: 0.5rem;
+  grid-template-columns: repeat(5, 1fr);
+  gap: 0.25rem;
 }
 
 .tools button {
@@ -86,6 +86,7 @@ header p {
   gap: 0.3rem;
   height: auto;
   padding: 0.7rem 0;
+  font-size: 0.8rem;
 }
 
 .tools svg {
@@ -231,7 +232,8 @@ header p {
   stroke: rgb(255 255 255 / 0.55);
 }
 
-.hand.comb {
+.hand.comb,
+.hand.pen {
   fill: rgb(244 226 190 / 0.92);
   stroke: rgb(90 58 20 / 0.7);
   stroke-width: 0.14;
@@ -258,7 +260,7 @@ header p {
   h1 em { font-size: 2.2rem }
   .panel { gap: 1rem }
   .sweeps { margin-top: -0.5rem }
-  .tools button { flex-direction: row; padding: 0.55rem 0 }
+  .tools button { gap: 0.1rem; padding: 0.4rem 0 }
   .stage { width: min(100%, 72dvh) }
   .toasts { --toasts-inset: 1rem 1rem auto 1rem }
 }

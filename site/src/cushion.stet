@@ -93,10 +93,13 @@ export fn advance(edit cushion: Cushion, touches: [Touch], seconds: F64) -> Repo
   }
 }
 
+// A wave leaves alone what has been drawn since it began.
 fn Cushion.advance_sweep(edit self) {
   sweep = @sweep else return
   for index, seat in @seats {
-    if sweep.covers(seat.position.flat()) { @motion.push(index, sweep.toward, sweep_push) }
+    if sweep.covers(seat.position.flat()) and @motion.aim_of(index) is none {
+      @motion.push(index, sweep.toward, sweep_push)
+    }
   }
 
   @sweep = sweep.advanced(1.0 / ticks_per_second)
@@ -109,15 +112,34 @@ fn Cushion.flip_of(self, index: Index) -> Flip {
 
 fn Cushion.feel(edit self, touch: Touch) {
   match touch {
-    :press(id, tool, at) => @hands[id] = Hand { tool, at }
+    :press(id, tool, at) => {
+      hand = Hand { tool, at }
+      if tool.draws is some(face) { @draw(hand, at, face) }
+      @hands[id] = hand
+    }
     :drag(id, to) => if @hands.get(id) is some(hand) { @hands[id] = @dragged(copy hand, to) }
     :release(id) => _ = @hands.swap_remove(id)
-    :sweep(toward) => @sweep = Sweep { toward }
+    :sweep(toward) => {
+      @motion.forget_aims()
+      @sweep = Sweep { toward }
+    }
+  }
+}
+
+// The line is worked out whole, so it's the same at any speed and in either direction.
+fn Cushion.draw(edit self, hand: Hand, to: Vector, face: Face) {
+  for index, seat in @seats {
+    if hand.passes_over(seat.position.flat(), to) { @motion.aim(index, face) }
   }
 }
 
 // Takes the hand there in short steps, so that a quick stroke misses nothing on its way.
 fn Cushion.dragged(edit self, take hand: Hand, to: Vector) -> Hand {
+  if hand.tool.draws is some(face) {
+    @draw(hand, to, face)
+    return Hand { ..hand, at: to }
+  }
+
   steps = (to - hand.at).length().ceil().to_int_clamped(1, 300)
   step = (to - hand.at) / F64(steps)
   beneath = if hand.toward is some(toward) { toward.opposite() } else { @face_near(hand.at) }

@@ -3,12 +3,15 @@ import ./sequin { Face }
 import ./vector { Vector }
 
 // A tool touches with a row of round pads. `grip` is how many degrees it turns a sequin for each
-// unit that it's dragged over it.
+// unit that it's dragged over it. One that `draws` a side needs no grip, since it turns that side
+// up wherever it touches.
 pub table Tool | label: Str | pads: Int | pad_radius: F64 | grip: F64 | dent_radius: F64
-    | dent_depth: F64 {
-  finger | "Finger" | 1 | 4.6  | 52.0  | 28.0 | 4.6
-  comb   | "Comb"   | 6 | 1.8  | 125.0 | 20.0 | 3.2
-  palm   | "Palm"   | 1 | 12.5 | 34.0  | 46.0 | 9.0
+    | dent_depth: F64 | draws: Face? {
+  finger | "Finger" | 1 | 4.6  | 52.0  | 28.0 | 4.6 | none
+  comb   | "Comb"   | 6 | 1.8  | 125.0 | 20.0 | 3.2 | none
+  palm   | "Palm"   | 1 | 12.5 | 34.0  | 46.0 | 9.0 | none
+  pen    | "Pen"    | 1 | 1.7  | 0.0   | 14.0 | 1.8 | :back
+  eraser | "Eraser" | 1 | 4.6  | 0.0   | 22.0 | 3.2 | :front
 }
 
 pub const tooth_spacing = 7.0
@@ -37,6 +40,13 @@ pub fn Hand.touch_at(self, point: Vector) -> F64 {
   from_pad =
     Vector { x: along - nearest_pad * tooth_spacing, y: offset.cross(@axis) } / @tool.pad_radius
   (2.5 * (1.0 - from_pad.dot(from_pad))).clamp(0.0, 1.0)
+}
+
+// Whether a tool with one pad touches a point on its way straight to `to`.
+pub fn Hand.passes_over(self, point: Vector, to: Vector) -> Bool {
+  (way, offset) = (to - @at, point - @at)
+  share = if way.dot(way) > 0.0 { (offset.dot(way) / way.dot(way)).clamp(0.0, 1.0) } else { 0.0 }
+  (offset - way * share).length() < @tool.pad_radius
 }
 
 // Moves the hand by a short step. Going up turns the backs up, and going down the fronts. Going

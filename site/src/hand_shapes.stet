@@ -11,6 +11,8 @@ pub view HandShape(hand: Hand, is_down: Bool) {
       :finger => <circle r={Tool.finger.pad_radius - 0.8}/>
       :comb => <Comb degrees={hand.axis.y.atan2(hand.axis.x).to_degrees()}/>
       :palm => <path d={palm_outline}/>
+      :pen => <path d={pen_outline}/>
+      :eraser => <rect x="-4.2" y="-4.2" width="8.4" height="8.4" rx="2.8"/>
     }
   </g>
 }
@@ -27,6 +29,9 @@ view Comb(degrees: F64) {
     <path class="shine" d="M{1.0 - half} 7.6H{half - 1.0}"/>
   </g>
 }
+
+// Its tip is where it touches.
+const pen_outline = "M0 0l1 -3.6l7.4 -7.4a1.84 1.84 0 0 1 2.6 2.6l-7.4 7.4zM1 -3.6l2.6 2.6"
 
 const palm_outline = """
   M-5.6 1.4L-6.9 -10.2a1.8 1.8 0 0 1 3.6 -.4L-2.3 -3.2L-2 -12.4a1.8 1.8 0 0 1 3.6 0L1.7 -3.2

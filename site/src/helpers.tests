@@ -38,6 +38,32 @@ pub fn stroke(tab: BrowserTab, from: (F64, F64), to: (F64, F64)) {
   wait(1s)
 }
 
+// Takes the pointer along a path, with one jump to each point, and doesn't wait for the sequins.
+pub fn trace_path(tab: BrowserTab, path: [(F64, F64)]) {
+  for step, (x, y) in path {
+    move_to(tab, x, y)
+    if step == 0 { tab.pointer_down() }
+  }
+
+  tab.pointer_up()
+  wait(100ms)
+}
+
+// Points round a ring of radius 17, which end where they began.
+pub fn ring() -> List<(F64, F64)> {
+  List.filled_by(25, step => {
+    angle = F64(15 * step).to_radians()
+    (30.0 + 17.0 * angle.cos(), 44.0 + 17.0 * angle.sin())
+  })
+}
+
+// This leaves the Pen chosen.
+pub fn draw_ring(tab: BrowserTab) {
+  tab.click("Pen")
+  trace_path(tab, ring())
+  wait(1s)
+}
+
 // The numbers of fronts, sequins on edge and backs that the page shows.
 pub fn counts(tab: BrowserTab) -> List<Int> {
   tab.texts(css(".counts dd")).map(text => text.replace(",", "").to_int() else -1)

@@ -141,3 +141,20 @@ test "whatever else points at the cushion, an arrow strokes only one short step"
   // A step of a finger turns over 23 to 33 sequins at these places, and there were two.
   expect 46 <= counts(tab)[2] <= 66
 }
+
+test "the arrows draw downward with the pen, and rub out upward with the eraser" {
+  set_time_limit(120s)
+  tab = open_cushion()
+  tab.click("Pen")
+  tab.focus(css("#sequins"))
+  for _ in 0..5 { tab.press("down") }
+  wait(1s)
+  expect [46.0, 54.0, 62.0].all(y => hue_at(tab, 55.0, y) == :red) and counts(tab)[1] == 0
+
+  tab.press_in("Eraser", "enter")
+  tab.focus(css("#sequins"))
+  for _ in 0..5 { tab.press("down") }
+  for _ in 0..5 { tab.press("up") }
+  wait(1s)
+  expect counts(tab) == [4428, 0, 0]
+}

@@ -27,6 +27,8 @@ data Swing {
   // How many more degrees a hand has turned the sequin than it has had time or room to go.
   push: F64 = 0.0,
   toward: Face = :front,
+  // The side that it has to end on. It's pushed for as long as that takes.
+  aim: Face? = none,
   // The lift that the sequins beneath need it to have, so that they can rise.
   asked: Lift = 0,
   is_held: Bool = false,
@@ -46,9 +48,21 @@ pub fn Motion.new(threads: [Thread]) -> Motion {
 
 pub fn Motion.push(edit self, index: Index, toward: Face, degrees: F64) {
   edit swing = @swings[index]
-  if swing.toward != toward { swing.push = 0.0 }
+  if swing.toward != toward { (swing.push, swing.aim) = (0.0, none) }
   swing.toward = toward
   swing.push = min(swing.push + degrees, most_push)
+}
+
+// Has a sequin end up lying on this side, unless it's later pushed the other way.
+pub fn Motion.aim(edit self, index: Index, face: Face) {
+  @push(index, face, 0.0)
+  @swings[index].aim = face
+}
+
+pub fn Motion.aim_of(self, index: Index) -> Face? { @swings[index].aim }
+
+pub fn Motion.forget_aims(edit self) {
+  for edit swing in @swings { swing.aim = none }
 }
 
 // A sequin that's under a hand doesn't fall back, so a slow stroke can raise it little by little.
@@ -66,6 +80,7 @@ pub fn Motion.tick(edit self, edit fabric: Fabric, edit stir: Stir) {
   for index in 0..count {
     (face, lift) = (fabric.sequins[index].face, fabric.sequins[index].lift)
     asked = replace(edit @swings[index].asked, 0)
+    @swings[index].keep_to_aim(face, lift)
     is_pushed = @swings[index].push >= 1.0
     if lift == 0 and asked == 0 and not is_pushed { continue }
 
@@ -143,6 +158,11 @@ fn Swing.sink(edit self, edit fabric: Fabric, index: Index, asked: Lift, edit st
   }
 
   if fabric.tilt(index, max(lift - drop, asked)) == lift { @fall_speed = 0.0 }
+}
+
+// The most push overcomes any thread.
+fn Swing.keep_to_aim(edit self, face: Face, lift: Lift) {
+  if @aim is some(aim) and (face != aim or lift >= on_edge) { @push = most_push }
 }
 
 fn Swing.ask(edit self, lift: Lift) { @asked = max(@asked, lift) }

@@ -17,6 +17,8 @@ pub view Tools() {
           :finger => <Icon name={icons.pointer}/>
           :comb => <CombIcon/>
           :palm => <Icon name={icons.hand}/>
+          :pen => <Icon name={icons.pen}/>
+          :eraser => <Icon name={icons.eraser}/>
         }
         {tool.label}
       </button>

@@ -32,6 +32,24 @@ test "the comb leaves stripes" {
     == [:red, :green, :red, :green, :red]
 }
 
+test "the pen draws a whole ring and a dot, and the eraser cuts through it" {
+  set_time_limit(120s)
+  tab = open_cushion()
+  helpers.draw_ring(tab)
+  helpers.trace_path(tab, [(55.0, 75.0)])
+  wait(1s)
+
+  // A sequin that's back up lies a little above its stitch.
+  places = [(13.0, 43.3), (47.0, 43.3), (30.0, 26.3), (30.0, 60.3), (55.0, 74.3), (30.0, 44.0)]
+  expect places.map(((x, y)) => hue_at(tab, x, y)) == [:red, :red, :red, :red, :red, :green]
+  expect counts(tab)[1] == 0 and tab.count(css(".hand.pen")) == 1
+
+  tab.click("Eraser")
+  stroke(tab, (30.0, 70.0), (30.0, 18.0))
+  expect places.map(((x, y)) => hue_at(tab, x, y)) == [:red, :red, :green, :green, :red, :green]
+  expect counts(tab)[1] == 0 and tab.count(css(".hand.eraser")) == 1
+}
+
 test "hovering, clicking and the right button flip nothing" {
   set_time_limit(120s)
   tab = open_cushion()
