@@ -1,6 +1,7 @@
 // The whole cushion. The page runs this module as Wasm, and holds the cushion by a handle.
 import random
 import ./color { Color }
+import ./drawing { Drawing }
 import ./fabric { Fabric, Tally }
 import ./hand { Hand, Tool }
 import ./motion { Motion, Stir, Thread, ticks_per_second }
@@ -21,6 +22,10 @@ pub unique type Cushion {
   quirks: List<Quirk>,
   hands: Map<Int, Hand> = Map(),
   sweep: Sweep? = none,
+  // Whether the backs are on show, and a wave is still to come and hide them.
+  is_showing: Bool = false,
+  // The drawing that the last frame reported.
+  drawn: Drawing,
   // Time that has passed, but is less than a whole tick.
   spare_ticks: F64 = 0.0,
 }
@@ -39,26 +44,41 @@ pub type Touch =
   | drag(id: Int, to: Vector)
   | release(id: Int)
   | sweep(toward: Face)
+  // These two waves give the person a look at a message.
+  | show
+  | hide
 
 // A sequin that has just gone over, and the side that it now shows.
 pub data Flip { at: Vector, face: Face, color: Color }
 
-// How things stand after a frame.
-pub data Report { is_moving: Bool, tally: Tally, hands: List<Hand>, flips: List<Flip> }
+// How things stand after a frame. `drawn` has the sides that the sequins are going to rest on.
+pub data Report {
+  is_moving: Bool,
+  tally: Tally,
+  hands: List<Hand>,
+  flips: List<Flip>,
+  drawn: Drawing,
+}
 
-export fn sew(colors: [Colors]) -> Cushion {
+export fn sew(colors: [Colors], drawn: Drawing) -> Cushion {
   claim every i, each in result.fabric.sequins {
-    each.colors == colors[i] and each.face == :front and each.lift == 0
+    each.colors == colors[i] and each.face == drawn[i] and each.lift == 0
   }
 
   var rng = random.new(2)
   Cushion {
-    fabric: Fabric(colors),
+    fabric: Fabric(colors, drawn),
     motion: Motion(List.filled_by(count, _ => Thread.random(edit rng))),
     stuffing: Stuffing(count),
     seats: pillow.seats(),
     quirks: List.filled_by(count, _ => Quirk.random(edit rng)),
+    drawn,
   }
+}
+
+// Sews a cushion in other colors, with the drawing that this one would come to rest in.
+export fn sew_again(cushion: Cushion, colors: [Colors]) -> Cushion {
+  sew(colors, cushion.outcome())
 }
 
 // Applies the touches since the last frame, and then lets some time pass.
@@ -84,13 +104,69 @@ export fn advance(edit cushion: Cushion, touches: [Touch], seconds: F64) -> Repo
     cushion.spare_ticks -= 1.0
   }
 
+  // An outcome may take many ticks to foresee, so that's done once, when the hands have lifted.
+  if not hands.is_empty() {
+    cushion.drawn = cushion.heading()
+  } else if not touches.is_empty() or not cushion.is_in_doubt() {
+    cushion.drawn = cushion.outcome()
+  }
+
   is_springing = cushion.stuffing.advance(cushion.seats, hands, seconds)
   Report {
     is_moving: stir.is_moving or is_springing or cushion.sweep is not none,
     tally: cushion.fabric.tally(),
     hands,
     flips: stir.flipped.map(index => cushion.flip_of(index)),
+    drawn: cushion.drawn,
   }
+}
+
+// The side that a sequin is sure to end on, if it has been aimed or a wave is coming.
+fn Cushion.fate_of(self, index: Index) -> Face? {
+  if @motion.aim_of(index) is some(aim) { return aim }
+  if @is_showing { return :front }
+  sweep = try @sweep
+  if sweep.has_passed(@seats[index].position.flat()) { none } else { sweep.toward }
+}
+
+// Whether a stroke has left any sequin with a push that may or may not get it over.
+fn Cushion.is_in_doubt(self) -> Bool {
+  if @sweep is some(sweep) and sweep.may_miss_some() { return true }
+  for index, each in @fabric.sequins {
+    if @motion.is_pushed_from(index, each.face) and @fate_of(index) is none { return true }
+  }
+
+  false
+}
+
+// Where the sequins will rest, if none that's in doubt goes over.
+fn Cushion.heading(self) -> Drawing {
+  List.filled_by(count, index => @fate_of(index) else @fabric.sequins[index].face)
+}
+
+// Where the sequins would rest if every hand were lifted now. Doubts are settled on a copy.
+fn Cushion.outcome(self) -> Drawing {
+  if not @is_in_doubt() { return @heading() }
+
+  var later = Cushion {
+    fabric: @fabric,
+    motion: @motion,
+    stuffing: @stuffing,
+    seats: @seats,
+    quirks: @quirks,
+    sweep: @sweep,
+    is_showing: @is_showing,
+    drawn: @drawn,
+  }
+
+  var stir = Stir {}
+  for index in 0..count { later.motion.hold(index, false) }
+  while later.is_in_doubt() {
+    later.advance_sweep()
+    later.motion.tick(edit later.fabric, edit stir)
+  }
+
+  later.heading()
 }
 
 // A wave leaves alone what has been drawn since it began.
@@ -119,11 +195,16 @@ fn Cushion.feel(edit self, touch: Touch) {
     }
     :drag(id, to) => if @hands.get(id) is some(hand) { @hands[id] = @dragged(copy hand, to) }
     :release(id) => _ = @hands.swap_remove(id)
-    :sweep(toward) => {
-      @motion.forget_aims()
-      @sweep = Sweep { toward }
-    }
+    :sweep(toward) => @start_wave(toward, is_showing: false)
+    :show => @start_wave(:back, is_showing: true)
+    :hide => if replace(edit @is_showing, false) { @sweep = Sweep { toward: :front } }
   }
+}
+
+fn Cushion.start_wave(edit self, toward: Face, is_showing: Bool) {
+  @motion.forget_aims()
+  @sweep = Sweep { toward }
+  @is_showing = is_showing
 }
 
 // The line is worked out whole, so it's the same at any speed and in either direction.
@@ -140,6 +221,7 @@ fn Cushion.dragged(edit self, take hand: Hand, to: Vector) -> Hand {
     return Hand { ..hand, at: to }
   }
 
+  if edit @sweep is some(sweep) { sweep.disturbed_at = sweep.traveled }
   steps = (to - hand.at).length().ceil().to_int_clamped(1, 300)
   step = (to - hand.at) / F64(steps)
   beneath = if hand.toward is some(toward) { toward.opposite() } else { @face_near(hand.at) }

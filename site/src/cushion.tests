@@ -7,7 +7,7 @@ import ./sequin { Sequin, on_edge }
 
 const green_and_red = Colors { front: hex(0x00ff00), back: hex(0xff0000) }
 
-pub fn plain_cushion() -> Cushion { sew(List.filled(count, green_and_red)) }
+pub fn plain_cushion() -> Cushion { sew(List.filled(count, green_and_red), drawing.smooth()) }
 
 pub fn settle(edit cushion: Cushion) -> Tally {
   for _ in 0..600 {
@@ -369,8 +369,10 @@ test "every sequin is painted at its own stitch in its own color, on either side
   var rng = random.new(5)
   channels = List.filled_by(count, _ => rng.below(3))
   primaries = [hex(0xff0000), hex(0x00ff00), hex(0x0000ff)]
-  var cushion =
-    sew(channels.map(at => Colors { front: primaries[at], back: primaries[(at + 1) % 3] }))
+  var cushion = sew(
+    channels.map(at => Colors { front: primaries[at], back: primaries[(at + 1) % 3] }),
+    drawing.smooth(),
+  )
   for face in Face.all {
     _ = advance(edit cushion, [:sweep(face)], 0.0)
     _ = settle(edit cushion)
@@ -405,7 +407,7 @@ test "frame by frame, a sequin is painted rising, standing on edge and falling o
   index = 40 * 54 + 27
   var colors = List.filled(count, green_and_red)
   colors[index] = Colors { front: hex(0x0000ff), back: hex(0x0000ff) }
-  var cushion = sew(colors), reaches = List<F64>()
+  var cushion = sew(colors, drawing.smooth()), reaches = List<F64>()
   cushion.motion.push(index, :back, 260.0)
   for _ in 0..20 {
     seen = picture(cushion, Vector { x: -0.3, y: -0.3 }, 1100)
@@ -430,8 +432,9 @@ test "no pixel or glint gives a message away, even from raised sequins, until th
   for colorway in Colorway.all {
     // These are letters, an emoji's own color, one that would be lost on the backs, and no ink.
     inks: List<Color?> = [colorway.lettering, hex(0x004080), colorway.back.from, none]
-    var lettered = sew(dye(colorway, List.filled_by(count, index => inks[index / 9 % 4])))
-    var blank = sew(dye(colorway, List.filled(count, none)))
+    var lettered =
+      sew(dye(colorway, List.filled_by(count, index => inks[index / 9 % 4])), drawing.smooth())
+    var blank = sew(dye(colorway, List.filled(count, none)), drawing.smooth())
     expect look_alike(lettered, blank)
 
     nudge: List<Touch> = [:press(1, :palm, on_scene(110, 110)), :drag(1, on_scene(110, 105))]
@@ -501,4 +504,61 @@ test "sequins that lie flat don't trade places in the picture as a palm crosses 
     after = flat_overlaps_as_painted(cushion.fabric.sequins)
     expect before.count(((upper, lower)) => after.has((lower, upper))) == 0
   }
+}
+
+pub fn random_drawing(seed: u8) -> Drawing {
+  var rng = random.new(seed)
+  List.filled_by(count, _ => if rng.chance(0.5) { Face.back } else { Face.front })
+}
+
+const blue_and_white = Colors { front: hex(0x0000ff), back: hex(0xffffff) }
+
+test "a cushion that's sewn with a drawing is at rest in it" {
+  var cushion = sew(List.filled(count, green_and_red), random_drawing(1))
+  report = advance(edit cushion, [], 1.0 / 60.0)
+  expect not report.is_moving and report.drawn == random_drawing(1)
+  expect sides(cushion) == random_drawing(1)
+}
+
+test "the drawing is known as soon as the hands lift, and a new cushion gets just that" (
+  steps: [Step; 6],
+) {
+  set_time_limit(120s)
+  var cushion = plain_cushion()
+  _ = advance(edit cushion, [:press(0, :palm, on_scene(110, 180))], 0.0)
+  for step in steps { _ = advance(edit cushion, step.touches(), 0.03) }
+
+  resewn = sew_again(cushion, List.filled(count, blue_and_white))
+  foreseen = advance(edit cushion, [:release(0), :release(1)], 0.0).drawn
+  _ = settle(edit cushion)
+  expect sides(cushion) == foreseen and sides(resewn) == foreseen
+}
+
+test "a showing is never a part of the drawing, and leaves only what a pen drew meanwhile" {
+  line = each(List<Touch>(), along(:pen, [(20.0, 70.0), (90.0, 70.0)]))
+  wanted = left_by(line)
+  var cushion = sew(List.filled(count, green_and_red), random_drawing(1))
+  expect advance(edit cushion, [:show], 0.0).drawn == drawing.smooth()
+  perform(edit cushion, line)
+  for _ in 0..20 { expect advance(edit cushion, [], 0.1).drawn == wanted }
+  expect settle(edit cushion) == Tally { backs: count }
+
+  _ = advance(edit cushion, [:hide], 0.0)
+  for _ in 0..20 { expect advance(edit cushion, [], 0.1).drawn == wanted }
+  expect sides(cushion) == wanted
+}
+
+expect left_by([:show, :sweep(:back), :hide]).all(face => face == :back)
+
+test "the drawing is known even if a comb has been holding sequins back from a wave" {
+  set_time_limit(120s)
+  var cushion = plain_cushion()
+  _ = advance(edit cushion, [:sweep(:back)], 0.0)
+  for _ in 0..each(35..50) {
+    _ = advance(edit cushion, along(:comb, [(55.0, 42.0), (55.0, 46.0)]), 1.0 / 60.0)
+  }
+
+  foreseen = advance(edit cushion, [], 0.0).drawn
+  _ = settle(edit cushion)
+  expect sides(cushion) == foreseen
 }

@@ -1,5 +1,6 @@
 // The rules of the cushion. Other modules can read the sequins, but can only move one by `tilt` or
 // `flip`. They could still swap in another fabric, and a claim of `follows_from` rules that out.
+import ./drawing { Drawing }
 import ./sequin { Colors, Face, Lift, Sequin, clear, on_edge, resting_on, room_under, upright }
 import ./stitches { Index, count, neighbors, stitch_at }
 
@@ -85,16 +86,16 @@ pub proof fn every_overlap_has_one_on_top(fabric: Fabric, one: Index, other: Ind
   sequin.overlap_is_noticed(a, b)
 }
 
-// Sews a fabric whose sequins all lie flat, front up.
-pub fn Fabric.new(colors: [Colors]) -> Fabric {
+// Sews a fabric whose sequins all lie flat, on the sides that the drawing gives them.
+pub fn Fabric.new(colors: [Colors], drawn: Drawing) -> Fabric {
   require colors.size == count
   claim every i, each in result.sequins {
-    each.colors == colors[i] and each.face == :front and each.lift == 0
+    each.colors == colors[i] and each.face == drawn[i] and each.lift == 0
   }
 
   var sequins = List<Sequin>()
   for index in 0..count {
-    sequins.push(Sequin { stitch: stitch_at(index), colors: colors[index] })
+    sequins.push(Sequin { stitch: stitch_at(index), colors: colors[index], face: drawn[index] })
   }
 
   Fabric { sequins, history: proof_only([sequins]) }

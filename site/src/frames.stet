@@ -1,7 +1,8 @@
 // The frame loop, which moves the cushion on and paints it.
 import browser
-import ./cushion { Cushion, Flip, Report }
+import ./cushion { Cushion, Flip, Report, Touch }
 import ./design { Design }
+import ./drawing
 import ./dyes
 import ./fabric { Tally }
 import ./hand { Hand }
@@ -11,6 +12,7 @@ import ./painting { Glint, Picture }
 import ./play
 import ./resolution { Resolution }
 import ./rustle
+import ./sequin { Colors }
 import ./sparks { Sparks }
 import ./starlight { Starlight }
 import ./stitches
@@ -25,6 +27,7 @@ pub var hands = List<Hand>()
 // What the loop keeps from one frame to the next.
 type Display {
   design: Design,
+  links_opened: Int,
   cushion: Cushion,
   lamp: Vector = lighting.usual_lamp,
   resolution: Resolution = Resolution(),
@@ -34,19 +37,28 @@ type Display {
 }
   claim every method { @carries_on_from(old self) }
 
-// The cushion on show is only ever exchanged for one of another design.
+// The cushion on show is only ever exchanged for one of another design, or for a link's.
 spec fn Display.carries_on_from(self, earlier: Display) -> Bool {
-  if @design == earlier.design { @cushion.follows_from(earlier.cushion) }
+  if @design == earlier.design and @links_opened == earlier.links_opened {
+    @cushion.follows_from(earlier.cushion)
+  }
 }
 
 task run {
   await next_draw()
   pen = pen_of("canvas#sequins") else return
   starlight = Starlight(pen_of("canvas#sparks") else return)
-  var display = Display { design: workshop.chosen, cushion: sewn_from(workshop.chosen) }
+  var display = Display {
+    design: workshop.chosen,
+    links_opened: workshop.links_opened,
+    cushion: cushion.sew(colors_of(workshop.chosen), drawing.smooth()),
+  }
+
   var sparks = Sparks()
   var last_frame = await Window.next_frame()
-  play.start_afresh(workshop.chosen)
+
+  // The demonstration is a real stroke, so it would give a secret away.
+  if workshop.links_opened == 0 and not workshop.chosen.has_secret() { play.demonstrate() }
   spec var last_shown = display
   loop {
     // No other proof needs this. It holds the loop itself to the rule that Display's methods keep.
@@ -59,7 +71,7 @@ task run {
     seconds = (now - last_frame).clamp(0.0, 100.0) / 1000.0
     last_frame = now
 
-    display.change_to(workshop.chosen)
+    display.change_to(workshop.chosen, workshop.links_opened, play.take_leftovers())
     var flips = List<Flip>()
     if display.advance(seconds) is some(report) {
       @tally = report.tally
@@ -82,15 +94,22 @@ fn pen_of(selector: Str) -> CanvasRenderingContext2D? {
   (try (try document.query_selector(selector)).as<HTMLCanvasElement>()).get_context("2d")
 }
 
-fn sewn_from(design: Design) -> Cushion {
-  stencil = lettering.stencil(design.message, design.colorway.lettering)
-  cushion.sew(dyes.dye(design.colorway, stencil))
+fn colors_of(design: Design) -> List<Colors> {
+  dyes.dye(design.colorway, lettering.stencil(design.message, design.colorway.lettering))
 }
 
-fn Display.change_to(edit self, design: Design) {
-  if design == @design { return }
+fn Display.change_to(edit self, design: Design, links_opened: Int, leftovers: [Touch]) {
+  if design == @design and links_opened == @links_opened and leftovers.is_empty() { return }
+
+  _ = cushion.advance(edit @cushion, leftovers, 0.0)
+  if links_opened != @links_opened {
+    @cushion = cushion.sew(colors_of(design), drawing.smooth())
+  } else if design != @design {
+    @cushion = cushion.sew_again(@cushion, colors_of(design))
+  }
+
   @design = design
-  @cushion = sewn_from(design)
+  @links_opened = links_opened
   @is_moving = true
 }
 

@@ -61,6 +61,10 @@ pub fn Motion.aim(edit self, index: Index, face: Face) {
 
 pub fn Motion.aim_of(self, index: Index) -> Face? { @swings[index].aim }
 
+pub fn Motion.is_pushed_from(self, index: Index, face: Face) -> Bool {
+  @swings[index].push >= 1.0 and @swings[index].toward != face
+}
+
 pub fn Motion.forget_aims(edit self) {
   for edit swing in @swings { swing.aim = none }
 }

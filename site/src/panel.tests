@@ -110,6 +110,33 @@ test "new colors make a new cushion with the same message, and the same colors c
   expect hues(tab) == [:blue, :blue, :blue, :yellow, :yellow]
 }
 
+test "new colors keep the drawing from their first picture, and start no demonstration" {
+  set_time_limit(120s)
+  tab = open_cushion(is_calm: false)
+  helpers.draw_ring(tab)
+  drawn = counts(tab)
+  tab.click("blue and gold")
+  for _ in 0..10 {
+    wait(100ms)
+    expect counts(tab) == drawn
+  }
+
+  expect (hue_at(tab, 13.0, 43.3), hue_at(tab, 30.0, 44.0)) == (:yellow, :blue)
+}
+
+test "a pasted link leaves nothing of the drawing, even if it's the address that the tab has" {
+  set_time_limit(120s)
+  tab = open_cushion()
+  tab.set_reduced_motion(false)
+  for address in ["/#holly.", "/#holly.VA", "/#holly.VA", "/#sugar."] {
+    tab.click("Flip all")
+    wait(600ms)
+    tab.visit(address)
+    wait(1s)
+    expect counts(tab) == [4428, 0, 0]
+  }
+}
+
 test "a friend who opens the link gets the same cushion, with its message hidden" {
   set_time_limit(120s)
   tab = open_cushion()

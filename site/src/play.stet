@@ -1,7 +1,6 @@
 // What the person is doing to the cushion.
 import math { tau }
 import ./cushion { Touch }
-import ./design { Design }
 import ./hand { Hand, Tool }
 import ./sequin { Face }
 import ./vector { Vector }
@@ -22,6 +21,9 @@ pub live hovering = if @held_ids.is_empty() {
 
 // The frame loop owns the cushion, so touches wait here for the next frame.
 var touches = List<Touch>()
+
+// These were made before the design last changed, so they're for the cushion that's on its way out.
+var leftovers = List<Touch>()
 
 pub fn prefers_calm() -> Bool { Window.matches_media("(prefers-reduced-motion: reduce)") }
 
@@ -51,35 +53,31 @@ fn release_all() {
 
 pub fn sweep(toward: Face) {
   stop_demonstrating()
-  show_and_hide.stop()
   @touches.push(:sweep(toward))
 }
 
-// Gives the person a look at the backs.
+// Gives the person a look at the backs. The cushion ignores `:hide` if the showing has been ended.
 pub action show_and_hide() {
   restart if running
 
   stop_demonstrating()
-  @touches.push(:sweep(:back))
+  @touches.push(:show)
   await sleep(2.6s)
-  @touches.push(:sweep(:front))
+  @touches.push(:hide)
 }
 
-// Call this for each new cushion. The demonstration is a real stroke, so it would give a secret
-// away.
-pub fn start_afresh(design: Design) {
-  show_and_hide.stop()
+// Call this for each new cushion.
+pub fn start_afresh() {
   stop_demonstrating()
   release_all()
-  @touches.retain(touch => touch is :release(_))
-  if not design.has_secret() { demonstrate() }
+  @leftovers += take_touches()
 }
 
 // No browser gives a pointer this id.
 const ghost = -100
 
 // A finger strokes the cushion by itself, to show what it does.
-action demonstrate() {
+pub action demonstrate() {
   restart if running
 
   if prefers_calm() { return }
@@ -109,6 +107,12 @@ pub fn point_at(at: Vector?) { @pointer = at }
 pub fn take_touches() -> List<Touch> {
   taken = copy @touches
   if not taken.is_empty() { @touches = [] }
+  taken
+}
+
+pub fn take_leftovers() -> List<Touch> {
+  taken = copy @leftovers
+  if not taken.is_empty() { @leftovers = [] }
   taken
 }
 

@@ -269,7 +269,8 @@ test "a stroke ends with its cushion, however that's changed, and the next one s
   set_time_limit(120s)
   tab = open_cushion()
   drag(tab, (55.0, 70.0), (55.0, 50.0))
-  match each(Change.all) {
+  change = each(Change.all)
+  match change {
     :colors => tab.press_in("blue and gold", "enter")
     :message => {
       tab.paste("Hide a message on the backs", "T")
@@ -282,9 +283,13 @@ test "a stroke ends with its cushion, however that's changed, and the next one s
   move_to(tab, 55.0, 20.0)
   wait(1s)
   expect (tab.count(css(".hand")), tab.count(css(".hand.down"))) == (1, 0)
-  expect counts(tab) == untouched
+
+  // New colors keep as much as had been stroked, which is about 7.5 by 23.
+  kept = counts(tab)[2]
+  expect if change == :colors { 65 < kept < 90 } else { counts(tab) == untouched }
+  if change == :colors { expect hue_at(tab, 55.0, 30.0) == :blue }
 
   tab.pointer_up()
   stroke(tab, (30.0, 50.0), (30.0, 20.0))
-  expect 90 < counts(tab)[2] < 130
+  expect 90 < counts(tab)[2] - kept < 130
 }

@@ -8,21 +8,24 @@ import ./design { Design, Message }
 import ./dyes { Colorway }
 import ./play
 
-live linked = Design.from_code(router.fragment())
-pub live chosen = @linked else Design {}
+pub var chosen = Design.from_code(router.fragment()) else Design {}
 
-task report_damaged_link {
-  run while @linked is none and not router.fragment().is_empty()
+// A link gives a cushion that owes nothing to the one before, even if its design is the same.
+pub var links_opened = 0
 
-  toasts.show("That link is damaged, so this is a fresh cushion.", kind: :warning)
-}
-
-// A link that's pasted into the address bar changes the design without loading the page again, and
-// so do Back and Forward.
+// A link that's pasted into the address bar is opened without loading the page again, and so are
+// those that Back and Forward go to. The address may be the one that the page had already.
 task follow_address {
-  restart on @chosen
+  loop {
+    if Design.from_code(router.fragment()) is none and not router.fragment().is_empty() {
+      toasts.show("That link is damaged, so this is a fresh cushion.", kind: :warning)
+    }
 
-  if router.arrival == :back_forward { play.start_afresh(@chosen) }
+    await Window.wait_for(["popstate"])
+    @chosen = Design.from_code(router.fragment()) else Design {}
+    @links_opened += 1
+    play.start_afresh()
+  }
 }
 
 pub fn hide(message: Message) {
@@ -35,16 +38,17 @@ pub fn choose_colors(colorway: Colorway) { change_to(Design { ..@chosen, colorwa
 
 fn change_to(design: Design) {
   if design == @chosen { return }
-  choose(design)
-  play.start_afresh(design)
+  @chosen = design
+  update_address()
+  play.start_afresh()
 }
 
-fn choose(design: Design) { router.replace("#{design.code()}") }
+fn update_address() { router.replace("#{@chosen.code()}") }
 
 pub action copy_link() {
   skip if running
 
-  choose(@chosen)
+  update_address()
   if await Clipboard.write(window.location.href) {
     toasts.show("Copied. The link opens this cushion with its message hidden.", kind: :success)
   } else {
