@@ -9,6 +9,7 @@ import ./painting { Picture }
 import ./pillow { Seat }
 import ./pose { Quirk }
 import ./sequin { Colors, Face }
+import ./steps { Steps }
 import ./stitches { Index, count }
 import ./stuffing { Stuffing }
 import ./sweep { Sweep, sweep_push }
@@ -26,11 +27,16 @@ pub unique type Cushion {
   is_showing: Bool = false,
   // The drawing that the last frame reported.
   drawn: Drawing,
+  steps: Steps = Steps(),
+  under_way: Activity? = none,
   // Time that has passed, but is less than a whole tick.
   spare_ticks: F64 = 0.0,
 }
   // Hands and waves only push. They leave the moving to `Motion.tick`.
   claim every method { @fabric.sequins == old @fabric.sequins }
+
+// What the latest step is, until it's over.
+type Activity = stroke | sweep | showing
 
 // Whether this is the same cushion as `earlier`, and its sequins have only moved by the rules. A
 // sequin is drawn at its seat, so keeping its stitch means keeping that too.
@@ -47,6 +53,8 @@ pub type Touch =
   // These two waves give the person a look at a message.
   | show
   | hide
+  | undo
+  | redo
 
 // A sequin that has just gone over, and the side that it now shows.
 pub data Flip { at: Vector, face: Face, color: Color }
@@ -58,6 +66,8 @@ pub data Report {
   hands: List<Hand>,
   flips: List<Flip>,
   drawn: Drawing,
+  can_undo: Bool,
+  can_redo: Bool,
 }
 
 export fn sew(colors: [Colors], drawn: Drawing) -> Cushion {
@@ -76,9 +86,11 @@ export fn sew(colors: [Colors], drawn: Drawing) -> Cushion {
   }
 }
 
-// Sews a cushion in other colors, with the drawing that this one would come to rest in.
+// Sews a cushion in other colors, with this one's steps and the drawing that it would rest in.
 export fn sew_again(cushion: Cushion, colors: [Colors]) -> Cushion {
-  sew(colors, cushion.outcome())
+  var sewn = sew(colors, cushion.outcome())
+  sewn.steps = cushion.steps
+  sewn
 }
 
 // Applies the touches since the last frame, and then lets some time pass.
@@ -118,6 +130,8 @@ export fn advance(edit cushion: Cushion, touches: [Touch], seconds: F64) -> Repo
     hands,
     flips: stir.flipped.map(index => cushion.flip_of(index)),
     drawn: cushion.drawn,
+    can_undo: cushion.under_way == :showing or cushion.steps.can_undo(cushion.drawn),
+    can_redo: cushion.steps.can_redo(cushion.drawn),
   }
 }
 
@@ -179,6 +193,7 @@ fn Cushion.advance_sweep(edit self) {
   }
 
   @sweep = sweep.advanced(1.0 / ticks_per_second)
+  if @sweep is none and not @is_showing and @under_way != :stroke { @under_way = none }
 }
 
 fn Cushion.flip_of(self, index: Index) -> Flip {
@@ -189,22 +204,62 @@ fn Cushion.flip_of(self, index: Index) -> Flip {
 fn Cushion.feel(edit self, touch: Touch) {
   match touch {
     :press(id, tool, at) => {
+      @join_stroke()
       hand = Hand { tool, at }
       if tool.draws is some(face) { @draw(hand, at, face) }
       @hands[id] = hand
     }
-    :drag(id, to) => if @hands.get(id) is some(hand) { @hands[id] = @dragged(copy hand, to) }
-    :release(id) => _ = @hands.swap_remove(id)
-    :sweep(toward) => @start_wave(toward, is_showing: false)
-    :show => @start_wave(:back, is_showing: true)
+    :drag(id, to) => {
+      hand = @hands.get(id) else return
+      @join_stroke()
+      @hands[id] = @dragged(hand, to)
+    }
+    :release(id) => {
+      _ = @hands.swap_remove(id)
+      if @hands.is_empty() and @under_way == :stroke { @under_way = none }
+    }
+    :sweep(toward) => @start_wave(toward, :sweep)
+    :show => @start_wave(:back, :showing)
     :hide => if replace(edit @is_showing, false) { @sweep = Sweep { toward: :front } }
+    :undo => @undo()
+    :redo => if @steps.redo(@outcome()) is some(drawn) { @swing_to(drawn) }
   }
 }
 
-fn Cushion.start_wave(edit self, toward: Face, is_showing: Bool) {
+fn Cushion.begin(edit self, activity: Activity) {
+  @steps.begin(@outcome())
+  @under_way = activity
+}
+
+fn Cushion.join_stroke(edit self) {
+  if @under_way != :stroke { @begin(:stroke) }
+}
+
+fn Cushion.undo(edit self) {
+  now = @outcome()
+
+  // A showing that began on a smooth cushion won't count as a step, but can still be cut short.
+  if @under_way == :showing and not @steps.has_changed(now) {
+    @swing_to(now)
+  } else if @steps.undo(now) is some(drawn) {
+    @swing_to(drawn)
+  }
+}
+
+// Ends whatever is going on, and has every sequin swing to its side of the drawing.
+fn Cushion.swing_to(edit self, drawn: Drawing) {
+  @hands.clear()
+  @sweep = none
+  @is_showing = false
+  @under_way = none
+  for index, face in drawn { @motion.aim(index, face) }
+}
+
+fn Cushion.start_wave(edit self, toward: Face, activity: Activity) {
+  @begin(activity)
   @motion.forget_aims()
   @sweep = Sweep { toward }
-  @is_showing = is_showing
+  @is_showing = activity == :showing
 }
 
 // The line is worked out whole, so it's the same at any speed and in either direction.

@@ -197,6 +197,8 @@ test "tick by tick, under hands and waves at once, each sequin swings and report
     [:sweep(:front), :drag(0, left), :release(1)],
     [:drag(0, right), :release(0)],
     along(:pen, ring()) + along(:eraser, [(55.0, 10.0), (55.0, 80.0)]),
+    [:undo, :undo, :undo],
+    [:redo, :redo],
   ]
 
   for touches in turns {
