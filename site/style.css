@@ -67,9 +67,9 @@ header p {
   background-color: rgb(255 255 255 / 0.04);
 }
 
-.panel button:not(.primary, .plain):hover { background-color: rgb(255 255 255 / 0.1) }
+.panel button:not(.primary, .plain):enabled:hover { background-color: rgb(255 255 255 / 0.1) }
 
-.panel .tools button[aria-pressed="true"] {
+.panel .tools button:enabled[aria-pressed="true"] {
   border-color: #e3b55b;
   background-color: rgb(227 181 91 / 0.14);
   color: #f3d894;
@@ -95,7 +95,7 @@ header p {
   stroke-width: 1.5;
 }
 
-.sweeps {
+.pair {
   display: grid;
   grid-template-columns: 1fr 1fr;
   gap: 0.5rem;
@@ -111,6 +111,11 @@ header p {
 
 .message label,
 .message small { grid-column: 1 / -1 }
+
+.link-text {
+  max-height: 9rem;
+  word-break: break-all;
+}
 
 .colorways {
   display: flex;
@@ -259,7 +264,7 @@ header p {
   header { text-align: center }
   h1 em { font-size: 2.2rem }
   .panel { gap: 1rem }
-  .sweeps { margin-top: -0.5rem }
+  .pair { margin-top: -0.5rem }
   .tools button { gap: 0.1rem; padding: 0.4rem 0 }
   .stage { width: min(100%, 72dvh) }
   .toasts { --toasts-inset: 1rem 1rem auto 1rem }

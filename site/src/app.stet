@@ -1,18 +1,40 @@
 import site
+import widgets/shortcuts
 import widgets/toasts
 import widgets/tooltips
 import ./panel
+import ./play
 import ./rustle
 import ./stage { Stage }
+import ./workshop
+
+with workshop.Copier = workshop.BrowserCopier {}
 
 const config = site.Config { base: "./", wasm: ["site/src/cushion"] }
 
+type Shortcut = undo | redo
+
+const commands = [
+  shortcuts.Command { id: Shortcut.undo, label: "Undo", keys: "mod+z" },
+  shortcuts.Command { id: Shortcut.redo, label: "Redo", keys: "mod+shift+z" },
+]
+
 view Page() {
+  // This leaves a text field its own Undo and Redo.
+  var listener = shortcuts.Listener()
+
   <div
     class="room"
     on.pointerdown={if not event.touch { rustle.wake() }}
     on.pointerup={rustle.wake()}
-    on.keydown={rustle.wake()}
+    on.keydown={
+      rustle.wake()
+      shortcut = @listener.press(event, commands) else return
+      match shortcut {
+        :undo => play.undo()
+        :redo => play.redo()
+      }
+    }
   >
     <main>
       <header>
@@ -24,13 +46,15 @@ view Page() {
       <Stage/>
       <div class="panel">
         <panel.Tools/>
+        <panel.Steps/>
         <panel.Sweeps/>
         <panel.Counts/>
         <panel.MessageForm/>
         <panel.Colorways/>
-        <div class="extras"><panel.CopyLink/><panel.SoundSwitch/></div>
+        <div class="extras"><panel.CopyLink/><panel.SoundSwitch/><panel.CopyDrawing/></div>
       </div>
     </main>
+    <panel.UncopiedLink/>
     <toasts.ToastList/>
     <tooltips.Tooltips/>
   </div>

@@ -1,4 +1,4 @@
-// What a cushion is sewn from, and how that's written in a link.
+// What a cushion is sewn from, and how that part of a link is written.
 import codec
 import ./dyes { Colorway }
 

@@ -15,14 +15,16 @@ import ./rustle
 import ./sequin { Colors }
 import ./sparks { Sparks }
 import ./starlight { Starlight }
-import ./stitches
 import ./vector { Vector }
 import ./workshop
 
-pub var tally = Tally { fronts: stitches.count }
+pub var tally = Tally { fronts: workshop.drawn.count(face => face == :front), backs: workshop.drawn.count(face => face == :back) }
 
 // The hands that are pressed on the cushion.
 pub var hands = List<Hand>()
+
+pub var can_undo = false
+pub var can_redo = false
 
 // What the loop keeps from one frame to the next.
 type Display {
@@ -51,14 +53,15 @@ task run {
   var display = Display {
     design: workshop.chosen,
     links_opened: workshop.links_opened,
-    cushion: cushion.sew(colors_of(workshop.chosen), drawing.smooth()),
+    cushion: cushion.sew(colors_of(workshop.chosen), workshop.drawn),
   }
 
   var sparks = Sparks()
   var last_frame = await Window.next_frame()
 
   // The demonstration is a real stroke, so it would give a secret away.
-  if workshop.links_opened == 0 and not workshop.chosen.has_secret() { play.demonstrate() }
+  is_blank = workshop.drawn == drawing.smooth() and not workshop.chosen.has_secret()
+  if is_blank and workshop.links_opened == 0 { play.demonstrate() }
   spec var last_shown = display
   loop {
     // No other proof needs this. It holds the loop itself to the rule that Display's methods keep.
@@ -76,6 +79,9 @@ task run {
     if display.advance(seconds) is some(report) {
       @tally = report.tally
       @hands = report.hands
+      @can_undo = report.can_undo
+      @can_redo = report.can_redo
+      workshop.keep(report.drawn)
       flips = report.flips
       rustle.play(flips, seconds)
     }
@@ -103,7 +109,7 @@ fn Display.change_to(edit self, design: Design, links_opened: Int, leftovers: [T
 
   _ = cushion.advance(edit @cushion, leftovers, 0.0)
   if links_opened != @links_opened {
-    @cushion = cushion.sew(colors_of(design), drawing.smooth())
+    @cushion = cushion.sew(colors_of(design), workshop.drawn)
   } else if design != @design {
     @cushion = cushion.sew_again(@cushion, colors_of(design))
   }

@@ -3,8 +3,8 @@
 import test_tabs { BrowserTab, css, open_blank_tab, wait }
 
 // Unless the address says otherwise, this is a green and red cushion with no message.
-pub fn open_cushion(address: Str = "/#holly.", is_calm: Bool = true) -> BrowserTab {
-  tab = open_blank_tab()
+pub fn open_cushion(address: Str = "/#holly.", is_calm: Bool = true, browser: Str = "tab") -> BrowserTab {
+  tab = open_blank_tab(browser: browser)
   tab.resize(900, 640)
   tab.add_touch_screen()
   tab.set_frame_rate(15)
@@ -62,6 +62,13 @@ pub fn draw_ring(tab: BrowserTab) {
   tab.click("Pen")
   trace_path(tab, ring())
   wait(1s)
+}
+
+pub const field = "Hide a message on the backs"
+
+pub fn sew(tab: BrowserTab, message: Str) {
+  tab.type(field, message)
+  tab.press_in(field, "enter")
 }
 
 // The numbers of fronts, sequins on edge and backs that the page shows.

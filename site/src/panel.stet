@@ -1,6 +1,7 @@
 // The controls beside the cushion.
 import icons { Icon }
 import unicode
+import widgets/dialog
 import ./design { Message, longest_message }
 import ./dyes { Colorway }
 import ./frames
@@ -26,8 +27,19 @@ pub view Tools() {
   </div>
 }
 
+pub view Steps() {
+  <div class="pair">
+    <button disabled={not frames.can_undo} on.click={play.undo()}>
+      <Icon name={icons.undo_2}/>"Undo"
+    </button>
+    <button disabled={not frames.can_redo} on.click={play.redo()}>
+      <Icon name={icons.redo_2}/>"Redo"
+    </button>
+  </div>
+}
+
 pub view Sweeps() {
-  <div class="sweeps">
+  <div class="pair">
     <button on.click={play.sweep(:back)}><Icon name={icons.chevrons_up}/>"Flip all"</button>
     <button on.click={play.sweep(:front)}><Icon name={icons.chevrons_down}/>"Smooth all"</button>
   </div>
@@ -95,6 +107,24 @@ pub view CopyLink() {
   <button on.click={workshop.copy_link()}>
     <Icon name={icons.link}/>"Copy a link for a friend"
   </button>
+}
+
+pub view CopyDrawing() {
+  <button on.click={workshop.copy_link_with_drawing()}>
+    <Icon name={icons.signature}/>"Copy a link with my drawing"
+  </button>
+}
+
+pub view UncopiedLink() {
+  address = workshop.uncopied else return
+
+  <dialog.Dialog aria-label="A link with your drawing" on.close={workshop.put_link_away()}>
+    <label>
+      "This browser wouldn't copy the link, so please copy all of it from here."
+      <textarea class="link-text" readonly value={address}></textarea>
+    </label>
+    <footer><button on.click={workshop.put_link_away()}>"Done"</button></footer>
+  </dialog.Dialog>
 }
 
 pub view SoundSwitch() {

@@ -1,21 +1,14 @@
 import codec
 import test_tabs { BrowserTab, TestColor, css, wait }
-import ./helpers { Hue, counts, hue_at, open_cushion, pixels_per_unit, stroke }
+import ./helpers { Hue, counts, field, hue_at, open_cushion, pixels_per_unit, sew, stroke }
 
 with test_tabs
-
-const field = "Hide a message on the backs"
 
 // A T has ink at both ends of its bar and at the foot of its stem, and none beside that. An L, a
 // mirrored letter or one that's upside down would give another answer.
 const on_a_t = [(41.0, 27.0), (69.0, 27.0), (55.0, 60.0), (41.0, 60.0), (69.0, 60.0)]
 
 fn hues(tab: BrowserTab) -> List<Hue> { on_a_t.map(((x, y)) => hue_at(tab, x, y)) }
-
-fn sew(tab: BrowserTab, message: Str) {
-  tab.type(field, message)
-  tab.press_in(field, "enter")
-}
 
 test "a message is shown once, hidden, and found again by stroking" {
   set_time_limit(120s)
@@ -145,10 +138,10 @@ test "a friend who opens the link gets the same cushion, with its message hidden
   tab.click("Copy a link for a friend")
   wait(100ms)
   link = tab.copied() else ""
-  expect link.starts_with("http") and link.ends_with("/#midnight.VA")
+  expect link.starts_with("http") and link.ends_with("/#2.midnight.VA.smooth.end")
   tab.close()
 
-  friend = open_cushion("/#midnight.VA")
+  friend = open_cushion(each("/#2.midnight.VA.smooth.end", "/#midnight.VA"))
   expect counts(friend) == [4428, 0, 0] and hues(friend).all(hue => hue == :blue)
   friend.click("Flip all")
   wait(2s)
@@ -239,7 +232,7 @@ test "three family emoji are sewn whole" {
   tab = open_cushion()
   families = "👨‍👩‍👧‍👦".repeat(3)
   sew(tab, families)
-  expect tab.address() == "/#holly.{codec.base64_url(families)}"
+  expect tab.address() == "/#2.holly.{codec.base64_url(families)}.smooth.end"
 }
 
 test "a message is sewn whole if it has up to 30 characters of any size, and otherwise not at all" {
@@ -248,12 +241,14 @@ test "a message is sewn whole if it has up to 30 characters of any size, and oth
   for letter in ["a", "é", "♥", "😀"] {
     longest = letter.repeat(30)
     sew(tab, longest)
-    expect tab.address() == "/#holly.{codec.base64_url(longest)}" and tab.value(field) == ""
+    expect tab.address() == "/#2.holly.{codec.base64_url(longest)}.smooth.end"
+      and tab.value(field) == ""
     expect not tab.is_visible("There's only room for 30 characters.")
 
     too_long = "b{longest}"
     sew(tab, too_long)
-    expect tab.address() == "/#holly.{codec.base64_url(longest)}" and tab.value(field) == too_long
+    expect tab.address() == "/#2.holly.{codec.base64_url(longest)}.smooth.end"
+      and tab.value(field) == too_long
     expect tab.is_disabled("Sew it") and tab.is_visible("There's only room for 30 characters.")
   }
 }

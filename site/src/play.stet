@@ -1,6 +1,7 @@
 // What the person is doing to the cushion.
 import math { tau }
 import ./cushion { Touch }
+import ./frames
 import ./hand { Hand, Tool }
 import ./sequin { Face }
 import ./vector { Vector }
@@ -56,6 +57,24 @@ pub fn sweep(toward: Face) {
   @touches.push(:sweep(toward))
 }
 
+pub fn undo() {
+  lift_every_hand()
+  @touches.push(:undo)
+}
+
+// With nothing to redo, this mustn't end a stroke. The frame loop may not have heard of an Undo
+// yet.
+pub fn redo() {
+  if not frames.can_redo and not @touches.has(:undo) { return }
+  lift_every_hand()
+  @touches.push(:redo)
+}
+
+fn lift_every_hand() {
+  stop_demonstrating()
+  release_all()
+}
+
 // Gives the person a look at the backs. The cushion ignores `:hide` if the showing has been ended.
 pub action show_and_hide() {
   restart if running
@@ -68,8 +87,7 @@ pub action show_and_hide() {
 
 // Call this for each new cushion.
 pub fn start_afresh() {
-  stop_demonstrating()
-  release_all()
+  lift_every_hand()
   @leftovers += take_touches()
 }
 

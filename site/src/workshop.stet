@@ -5,10 +5,17 @@ import browser
 import router
 import widgets/toasts
 import ./design { Design, Message }
+import ./drawing { Drawing }
 import ./dyes { Colorway }
+import ./link { Link }
 import ./play
 
-pub var chosen = Design.from_code(router.fragment()) else Design {}
+fn linked() -> Link { Link.from_code(router.fragment()) else Link {} }
+
+pub var chosen = linked().design
+
+// The drawing that a link brought, or that the frame loop has reported since.
+pub var drawn = linked().drawn
 
 // A link gives a cushion that owes nothing to the one before, even if its design is the same.
 pub var links_opened = 0
@@ -17,16 +24,20 @@ pub var links_opened = 0
 // those that Back and Forward go to. The address may be the one that the page had already.
 task follow_address {
   loop {
-    if Design.from_code(router.fragment()) is none and not router.fragment().is_empty() {
+    if Link.from_code(router.fragment()) is none and not router.fragment().is_empty() {
       toasts.show("That link is damaged, so this is a fresh cushion.", kind: :warning)
     }
 
     await Window.wait_for(["popstate"])
-    @chosen = Design.from_code(router.fragment()) else Design {}
+    opened = linked()
+    @chosen = opened.design
+    @drawn = opened.drawn
     @links_opened += 1
     play.start_afresh()
   }
 }
+
+pub fn keep(latest: Drawing) { @drawn = latest }
 
 pub fn hide(message: Message) {
   change_to(Design { ..@chosen, message })
@@ -43,7 +54,8 @@ fn change_to(design: Design) {
   play.start_afresh()
 }
 
-fn update_address() { router.replace("#{@chosen.code()}") }
+// The drawing is left out, since it could give a secret away.
+fn update_address() { router.replace("#{Link { design: @chosen }.code()}") }
 
 pub action copy_link() {
   skip if running
@@ -53,5 +65,34 @@ pub action copy_link() {
     toasts.show("Copied. The link opens this cushion with its message hidden.", kind: :success)
   } else {
     toasts.show("This browser wouldn't copy the link. It's in the address bar.", kind: :warning)
+  }
+}
+
+// A test can't make the browser refuse to copy, but it can provide this port.
+pub port Copier {
+  copy_text(text: Str) within forever -> copied | refused
+}
+
+pub data BrowserCopier {}
+
+pub BrowserCopier is Copier {
+  fn copy_text(self, text: Str) -> Copier.copy_text {
+    if await Clipboard.write(text) { :copied } else { :refused }
+  }
+}
+
+// A link that the browser wouldn't copy, while it's on show to be copied by hand.
+pub var uncopied: Text? = none
+
+pub fn put_link_away() { @uncopied = none }
+
+pub action copy_link_with_drawing() {
+  skip if running
+
+  address = "{window.location.href.cut('#').0}#{Link { design: @chosen, drawn: @drawn }.code()}"
+  if await Copier.copy_text(address) is :copied {
+    toasts.show("Copied. The link opens this cushion with your drawing on it.", kind: :success)
+  } else {
+    @uncopied = address
   }
 }

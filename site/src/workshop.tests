@@ -1,0 +1,110 @@
+import test_tabs { BrowserTab, css, wait }
+import ./cushion { random_drawing }
+import ./helpers { counts, draw_ring, hue_at, open_cushion, sew }
+
+with test_tabs
+
+const untouched: List<Int> = [4428, 0, 0]
+const damaged = "That link is damaged, so this is a fresh cushion."
+const for_a_friend = "Copy a link for a friend"
+const with_drawing = "Copy a link with my drawing"
+
+// Presses a button, and returns what it copied as an address on this site.
+fn copied_by(tab: BrowserTab, button: Str) -> Text {
+  tab.click(button)
+  wait(100ms)
+  (start, some(code)) = (tab.copied() else "").cut('#') else panic("no link was copied")
+  expect start.starts_with("http") and start.ends_with("/")
+  "/#{code}"
+}
+
+fn has_lettering(tab: BrowserTab) -> Bool {
+  any step in 0..20 { hue_at(tab, 25.0 + 3.0 * F64(step), 32.0) == :yellow }
+}
+
+test "only the link with the drawing gives the message away" {
+  set_time_limit(120s)
+  tab = open_cushion()
+  draw_ring(tab)
+  sew(tab, "IT'S A GIRL")
+  wait(2s)
+  while_shown = copied_by(tab, with_drawing)
+  tab.click("Undo")
+  tab.click("Flip all")
+  wait(2s)
+  showing = copied_by(tab, with_drawing)
+  hiding = [tab.address(), copied_by(tab, for_a_friend), while_shown]
+  expect counts(tab) == [0, 0, 4428]
+  tab.close()
+
+  for address in hiding[..] + [showing] {
+    friend = open_cushion(address, browser: "friend")
+    expect counts(friend) == if address == showing { [0, 0, 4428] } else { untouched }
+    expect has_lettering(friend) == (address == showing)
+    friend.close()
+  }
+}
+
+fn longest_link() -> Text {
+  design = Design { colorway: :midnight, message: "😀".repeat(30) }
+  "/#{Link { design, drawn: random_drawing(6) }.code()}"
+}
+
+test "the longest link opens exactly, whether it's loaded or pasted, with no demonstration" {
+  set_time_limit(120s)
+  is_pasted = each(false, true)
+  tab = open_cushion(if is_pasted { "/" } else { longest_link() }, is_calm: false)
+  if is_pasted {
+    wait(1s)
+    tab.visit(longest_link())
+  }
+
+  wait(1s)
+  backs = random_drawing(6).count(face => face == :back)
+  expect counts(tab) == [4428 - backs, 0, backs] and tab.is_disabled("Undo")
+  expect copied_by(tab, with_drawing) == longest_link()
+}
+
+test "none of a link that has lost its end is used" {
+  set_time_limit(120s)
+  whole = each(longest_link(), "/#2.midnight.VA.smooth.end")
+  tab = open_cushion()
+  for size in [3, 15, whole.size - 4, whole.size - 1] {
+    tab.visit(whole[..size])
+    wait(200ms)
+    expect tab.is_visible(damaged) and counts(tab) == untouched
+    expect copied_by(tab, with_drawing) == "/#{Link {}.code()}"
+    wait(6s)
+    expect not tab.is_visible(damaged)
+  }
+}
+
+test "a drawing that came in a link leaves the address when the design changes" {
+  set_time_limit(120s)
+  tab = open_cushion(longest_link())
+  opened = counts(tab)
+  sew(tab, "T")
+  tab.press_in("Sound", "ctrl+z")
+  wait(1s)
+  expect tab.address() == "/#2.midnight.VA.smooth.end" and counts(tab) == opened
+}
+
+data RefusingCopier {}
+
+RefusingCopier is Copier {
+  fn copy_text(self, _text: Str) -> Copier.copy_text { :refused }
+}
+
+test "a link that the browser won't copy is shown, and stays out of the address"
+    with Copier = RefusingCopier {} {
+  set_time_limit(120s)
+  tab = open_cushion()
+  draw_ring(tab)
+  tab.click(with_drawing)
+  wait(100ms)
+  shown = Link.from_code(tab.value(css("dialog textarea")).cut('#').1 else "")
+  expect shown?.drawn.count(face => face == :back) == counts(tab)[2]
+  expect tab.address() == "/#holly." and tab.is_focused(css("dialog textarea"))
+  tab.click("Done")
+  expect tab.count(css("dialog")) == 0
+}
