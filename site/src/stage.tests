@@ -246,6 +246,8 @@ test "a finger shows what to do, and gets out of the way when the person starts"
   expect tab.count(css(".hand.down")) == 0 and hue_at(tab, 73.0, 20.0) == :green
 
   // The right button doesn't count as a start.
+  tab.click("Smooth all")
+  wait(2s)
   tab.reload()
   wait(300ms)
   tab.right_click(css("#sequins"))

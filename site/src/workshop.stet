@@ -1,6 +1,6 @@
 // Which cushion is on show. A sequin's colors never change, so a new design means a new cushion.
 // The design is kept in the page's address, where it lasts through a reload and can be sent to a
-// friend.
+// friend. The drawing is kept in the tab's own storage.
 import browser
 import router
 import widgets/toasts
@@ -12,10 +12,32 @@ import ./play
 
 fn linked() -> Link { Link.from_code(router.fragment()) else Link {} }
 
-pub var chosen = linked().design
+const storage_key = "cushion"
 
-// The drawing that a link brought, or that the frame loop has reported since.
-pub var drawn = linked().drawn
+// What was kept is only for a page that has been reloaded or come back to. A link that's opened
+// shows just what it holds.
+fn first_cushion() -> Link {
+  is_return = window.performance.get_entries_by_type("navigation").any(entry => {
+    entry.as<PerformanceNavigationTiming>()?.type is some(:reload | :back_forward)
+  })
+
+  kept = Link.from_code(Storage.get(:session, storage_key) else "") else return linked()
+  if is_return and kept.design == linked().design { kept } else { linked() }
+}
+
+pub var chosen = first_cushion().design
+
+// The drawing that the cushion came with, or that the frame loop has reported since.
+pub var drawn = first_cushion().drawn
+
+task store {
+  restart on @chosen, @drawn
+
+  // If this drawing can't be stored, an older one mustn't come back in its place.
+  if not Storage.set(:session, storage_key, Link { design: @chosen, drawn: @drawn }.code()) {
+    _ = Storage.set(:session, storage_key, none)
+  }
+}
 
 // A link gives a cushion that owes nothing to the one before, even if its design is the same.
 pub var links_opened = 0
@@ -37,7 +59,9 @@ task follow_address {
   }
 }
 
-pub fn keep(latest: Drawing) { @drawn = latest }
+pub fn keep(latest: Drawing) {
+  if latest != @drawn { @drawn = latest }
+}
 
 pub fn hide(message: Message) {
   change_to(Design { ..@chosen, message })

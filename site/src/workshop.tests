@@ -1,6 +1,6 @@
 import test_tabs { BrowserTab, css, wait }
 import ./cushion { random_drawing }
-import ./helpers { counts, draw_ring, hue_at, open_cushion, sew }
+import ./helpers { counts, draw_ring, hue_at, open_cushion, sew, stroke }
 
 with test_tabs
 
@@ -107,4 +107,114 @@ test "a link that the browser won't copy is shown, and stays out of the address"
   expect tab.address() == "/#holly." and tab.is_focused(css("dialog textarea"))
   tab.click("Done")
   expect tab.count(css("dialog")) == 0
+}
+
+test "a reload has the whole drawing in its first picture, and no demonstration" {
+  set_time_limit(120s)
+  tab = open_cushion(is_calm: false)
+  draw_ring(tab)
+  tab.click("Palm")
+  stroke(tab, (75.0, 70.0), (75.0, 20.0))
+  expect counts(tab)[1] > 0
+  before = copied_by(tab, with_drawing).replace("holly", "mermaid")
+  for button in ["teal and violet", "Undo", "Redo"] {
+    tab.click(button)
+    wait(1s)
+  }
+
+  flat = counts(tab)
+  tab.reload()
+  for _ in 0..10 {
+    expect counts(tab) == flat
+    wait(100ms)
+  }
+
+  expect copied_by(tab, with_drawing) == before and tab.is_disabled("Undo")
+}
+
+type Interrupted = wave | showing | keyboard_stroke
+
+test "a reload in the middle of a step gives what that would have left" {
+  set_time_limit(120s)
+  tab = open_cushion()
+  draw_ring(tab)
+  ring = counts(tab)
+  step = each(Interrupted.all)
+  match step {
+    :wave => tab.click("Flip all")
+    :showing => sew(tab, "T")
+    // This goes on from (47, 44), where the ring ended.
+    :keyboard_stroke => for _ in 0..4 { tab.press_in(css("#sequins"), "right") }
+  }
+
+  wait(if step == :showing { 1s } else { 100ms })
+  tab.reload()
+  wait(300ms)
+  match step {
+    :wave => expect counts(tab) == [0, 0, 4428]
+    :showing => expect counts(tab) == untouched
+    :keyboard_stroke => expect counts(tab)[2] > ring[2] and hue_at(tab, 61.0, 43.3) == :red
+  }
+}
+
+test "a link shows only what it holds, even in the tab or the browser that drew on it" {
+  set_time_limit(120s)
+  tab = open_cushion("/#holly.VA")
+  tab.click("Flip all")
+  wait(200ms)
+  other = open_cushion("/#holly.VA")
+  other.reload()
+  wait(300ms)
+  expect counts(other) == untouched
+  other.close()
+
+  tab.reload()
+  wait(300ms)
+  expect counts(tab) == [0, 0, 4428]
+
+  // The query makes this load the page again.
+  tab.visit(each("/#holly.VA", "/?again#holly.VA"))
+  for _ in 0..2 {
+    wait(300ms)
+    expect counts(tab) == untouched
+    tab.reload()
+  }
+}
+
+test "what's drawn on top of a link's drawing lasts through a reload" {
+  set_time_limit(120s)
+  tab = open_cushion(longest_link())
+  draw_ring(tab)
+  both = copied_by(tab, with_drawing)
+  tab.reload()
+  wait(300ms)
+  expect both != longest_link() and copied_by(tab, with_drawing) == both
+}
+
+test "with no room to store it, all else works, and a reload doesn't bring back an older drawing" {
+  set_time_limit(120s)
+  tab = open_cushion()
+  draw_ring(tab)
+  ring = counts(tab)
+  tab.set_storage_full(true)
+  for button in ["Flip all", "blue and gold", "Undo", "green and red"] {
+    tab.click(button)
+    wait(600ms)
+  }
+
+  expect counts(tab) == ring and copied_by(tab, with_drawing).size > 700
+  tab.click("Flip all")
+  wait(200ms)
+  tab.reload()
+  wait(300ms)
+  expect counts(tab) == untouched
+}
+
+test "something else that's in the storage is ignored" {
+  set_time_limit(120s)
+  tab = open_cushion()
+  tab.store(:session, storage_key, each("nonsense", longest_link()[2..]))
+  tab.reload()
+  wait(300ms)
+  expect counts(tab) == untouched and tab.texts(css(".counts dt"))[0] == "green"
 }
