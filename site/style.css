@@ -58,7 +58,7 @@ header p {
   position: relative;
   display: grid;
   align-content: start;
-  gap: 1.25rem;
+  gap: 1rem;
 }
 
 .panel button:not(.primary, .plain),
@@ -99,7 +99,7 @@ header p {
   display: grid;
   grid-template-columns: 1fr 1fr;
   gap: 0.5rem;
-  margin-top: -0.75rem;
+  margin-top: -0.5rem;
 }
 
 .message,
@@ -110,7 +110,9 @@ header p {
 }
 
 .message label,
+.message .remove,
 .message small { grid-column: 1 / -1 }
+.message .remove { justify-self: stretch }
 
 .link-text {
   max-height: 9rem;
@@ -263,15 +265,13 @@ header p {
 
   header { text-align: center }
   h1 em { font-size: 2.2rem }
-  .panel { gap: 1rem }
-  .pair { margin-top: -0.5rem }
   .tools button { gap: 0.1rem; padding: 0.4rem 0 }
   .stage { width: min(100%, 72dvh) }
   .toasts { --toasts-inset: 1rem 1rem auto 1rem }
 }
 
 /* In a short window, the cushion stays in view while the controls scroll. */
-@media (min-aspect-ratio: 1001 / 1000) and (min-width: 36.01rem) and (max-height: 38rem) {
+@media (min-aspect-ratio: 1001 / 1000) and (min-width: 36.01rem) and (max-height: 45rem) {
   .stage {
     position: sticky;
     top: 2dvh;

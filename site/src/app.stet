@@ -40,7 +40,12 @@ view Page() {
       <header>
         <h1>"A Cushion of " <em>"Flip Sequins"</em></h1>
         <p>
-          "Stroke up to flip them over, and down to smooth them back. There's something written underneath."
+          "Stroke up to flip them over, and down to smooth them back. "
+          if workshop.chosen.has_writing() {
+            "There's something written underneath."
+          } else {
+            "The backs are plain, ready for drawing."
+          }
         </p>
       </header>
       <Stage/>

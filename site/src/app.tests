@@ -20,6 +20,23 @@ test "the whole cushion is in view on a phone, either way up, and keeps its stro
   }
 }
 
+test "a phone shows the cushion, the tools, Undo and Redo, and a wider window every control" {
+  set_time_limit(120s)
+  (width, needed, how_many) = each(
+    (390, "#sequins, .tools button, .pair button", 10),
+    (1100, "#sequins, main button, main input", 21),
+  )
+  tab = open_cushion(each("/", "/#holly."))
+  tab.resize(width, 760)
+  wait(200ms)
+  boxes = tab.bounding_boxes(css(needed))
+  expect boxes.size == how_many and not tab.overflows_horizontally(css("html, main button"))
+  for box in boxes {
+    expect box.x >= 0.0 and box.x + box.width <= F64(width)
+    expect box.y >= 0.0 and box.y + box.height <= 760.0
+  }
+}
+
 test "nothing goes wrong when the controls are used at random" {
   set_time_limit(120s)
   tab = open_cushion()

@@ -1,5 +1,6 @@
 // What a cushion is sewn from, and how that part of a link is written.
 import codec
+import unicode
 import ./dyes { Colorway }
 
 pub const longest_message = 30
@@ -9,6 +10,8 @@ pub type Message = Text where it.char_count() <= longest_message
 const greeting: Message = "HELLO YOU ♥"
 
 pub data Design { colorway: Colorway = :holly, message: Message = greeting }
+
+pub fn Design.has_writing(self) -> Bool { not unicode.trim(@message).is_empty() }
 
 // Whether somebody has hidden a message of their own in it.
 pub fn Design.has_secret(self) -> Bool { @message != greeting and not @message.is_empty() }

@@ -11,3 +11,6 @@ test "a damaged code is refused" {
     expect Design.from_code(code) is none
   }
 }
+
+expect Design {}.has_writing() and Design { message: "T" }.has_writing()
+expect not Design { message: "" }.has_writing() and not Design { message: " " }.has_writing()

@@ -69,6 +69,8 @@ pub fn hide(message: Message) {
   toasts.show("Your message is sewn in. Stroke up to find it.", kind: :success)
 }
 
+pub fn remove_message() { change_to(Design { ..@chosen, message: "" }) }
+
 pub fn choose_colors(colorway: Colorway) { change_to(Design { ..@chosen, colorway }) }
 
 fn change_to(design: Design) {

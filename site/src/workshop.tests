@@ -218,3 +218,30 @@ test "something else that's in the storage is ignored" {
   wait(300ms)
   expect counts(tab) == untouched and tab.texts(css(".counts dt"))[0] == "green"
 }
+
+test "an old link opens hidden over any drawing, and removing its message leaves plain backs" {
+  set_time_limit(120s)
+  written = "There's something written underneath."
+  tab = open_cushion()
+  expect not tab.has_text(css("header"), written) and tab.is_disabled("Remove the message")
+  tab.click("Flip all")
+  wait(2s)
+  tab.visit("/#holly.SVQnUyBBIEdJUkw")
+  wait(200ms)
+  expect counts(tab) == untouched and tab.is_disabled("Undo")
+  expect tab.has_text(css("header"), written)
+
+  draw_ring(tab)
+  before = copied_by(tab, with_drawing)
+  expect helpers.ring().any(((x, y)) => hue_at(tab, x, y - 0.7) == :yellow)
+  tab.click("Remove the message")
+  wait(200ms)
+  expect helpers.ring().all(((x, y)) => hue_at(tab, x, y - 0.7) == :red)
+  expect copied_by(tab, with_drawing) == before.replace("SVQnUyBBIEdJUkw", "")
+  expect not tab.has_text(css("header"), written)
+
+  // Removing it wasn't a step.
+  tab.click("Undo")
+  wait(1s)
+  expect counts(tab) == untouched and tab.address() == "/#2.holly..smooth.end"
+}
