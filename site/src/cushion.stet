@@ -88,6 +88,10 @@ export fn sew(colors: [Colors], drawn: Drawing) -> Cushion {
 
 // Sews a cushion in other colors, with this one's steps and the drawing that it would rest in.
 export fn sew_again(cushion: Cushion, colors: [Colors]) -> Cushion {
+  claim every i, each in result.fabric.sequins {
+    each.colors == colors[i] and each.face == cushion.outcome()[i] and each.lift == 0
+  }
+
   var sewn = sew(colors, cushion.outcome())
   sewn.steps = cushion.steps
   sewn
@@ -158,8 +162,24 @@ fn Cushion.heading(self) -> Drawing {
   List.filled_by(count, index => @fate_of(index) else @fabric.sequins[index].face)
 }
 
+// Whether nothing is turning any sequin away from the side that it shows.
+spec fn Cushion.is_idle(self) -> Bool {
+  @sweep is none and not @is_showing and every i, each in @fabric.sequins {
+    not @motion.is_pushed_from(i, each.face) and @motion.aim_of(i) != each.face.opposite()
+  }
+}
+
 // Where the sequins would rest if every hand were lifted now. Doubts are settled on a copy.
 fn Cushion.outcome(self) -> Drawing {
+  claim if @is_idle() {
+    every i, each in @fabric.sequins { result[i] == each.face }
+  }
+
+  // The harm to rule out is a showing that's saved, sent or redone, and so gives the message away.
+  claim if @is_showing {
+    every i in 0..count { result[i] == :front or @motion.aim_of(i) == :back }
+  }
+
   if not @is_in_doubt() { return @heading() }
 
   var later = Cushion {
@@ -174,8 +194,17 @@ fn Cushion.outcome(self) -> Drawing {
   }
 
   var stir = Stir {}
-  for index in 0..count { later.motion.hold(index, false) }
+  for index in 0..count {
+    invariant later.is_showing == @is_showing
+    invariant every i in 0..count { later.motion.aim_of(i) == @motion.aim_of(i) }
+
+    later.motion.hold(index, false)
+  }
+
   while later.is_in_doubt() {
+    invariant later.is_showing == @is_showing
+    invariant every i in 0..count { later.motion.aim_of(i) == @motion.aim_of(i) }
+
     later.advance_sweep()
     later.motion.tick(edit later.fabric, edit stir)
   }
@@ -185,6 +214,9 @@ fn Cushion.outcome(self) -> Drawing {
 
 // A wave leaves alone what has been drawn since it began.
 fn Cushion.advance_sweep(edit self) {
+  claim @is_showing == old @is_showing
+  claim every i in 0..count { @motion.aim_of(i) == old @motion.aim_of(i) }
+
   sweep = @sweep else return
   for index, seat in @seats {
     if sweep.covers(seat.position.flat()) and @motion.aim_of(index) is none {
@@ -248,6 +280,8 @@ fn Cushion.undo(edit self) {
 
 // Ends whatever is going on, and has every sequin swing to its side of the drawing.
 fn Cushion.swing_to(edit self, drawn: Drawing) {
+  claim every i in 0..count { @motion.aim_of(i) == drawn[i] }
+
   @hands.clear()
   @sweep = none
   @is_showing = false

@@ -11,6 +11,8 @@ const packed_size = (count + 7) / 8
 
 // A drawing is written with a bit for each sequin, unless there's nothing to it.
 pub fn code(drawn: Drawing) -> Text {
+  claim from_code(result) == drawn
+
   if drawn == smooth() { "smooth" } else { codec.base64_url(packed(drawn)) }
 }
 
@@ -22,8 +24,16 @@ pub fn from_code(text: Str) -> Drawing? {
 }
 
 fn packed(drawn: Drawing) -> List<u8> {
+  claim result.size == packed_size
+  claim every index in 0..count { side_in(result, index) == drawn[index] }
+
   var bytes = List.filled(packed_size, u8(0))
   for index, face in drawn {
+    invariant bytes.size == packed_size
+    invariant every i in 0..count {
+      side_in(bytes, i) == if i < index { drawn[i] } else { :front }
+    }
+
     if face == :back { bytes[index / 8] |= 1 << (index % 8) }
   }
 

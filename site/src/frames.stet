@@ -18,7 +18,10 @@ import ./starlight { Starlight }
 import ./vector { Vector }
 import ./workshop
 
-pub var tally = Tally { fronts: workshop.drawn.count(face => face == :front), backs: workshop.drawn.count(face => face == :back) }
+pub var tally = Tally {
+  fronts: workshop.drawn.count(face => face == :front),
+  backs: workshop.drawn.count(face => face == :back),
+}
 
 // The hands that are pressed on the cushion.
 pub var hands = List<Hand>()

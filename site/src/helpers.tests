@@ -3,7 +3,11 @@
 import test_tabs { BrowserTab, css, open_blank_tab, wait }
 
 // Unless the address says otherwise, this is a green and red cushion with no message.
-pub fn open_cushion(address: Str = "/#holly.", is_calm: Bool = true, browser: Str = "tab") -> BrowserTab {
+pub fn open_cushion(
+  address: Str = "/#holly.",
+  is_calm: Bool = true,
+  browser: Str = "tab",
+) -> BrowserTab {
   tab = open_blank_tab(browser: browser)
   tab.resize(900, 640)
   tab.add_touch_screen()

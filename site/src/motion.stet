@@ -39,6 +39,7 @@ data Swing {
 pub data Stir { is_moving: Bool = false, flipped: List<Index> = [] }
 
 pub type Motion { swings: List<Swing> }
+  claim every swing in @swings { swing.aim is none or swing.aim == swing.toward }
 
 pub fn Motion.new(threads: [Thread]) -> Motion {
   require threads.size == count
@@ -80,6 +81,15 @@ pub fn Motion.tick(edit self, edit fabric: Fabric, edit stir: Stir) {
     was = old fabric.sequins[i]
     if each.face != was.face { was.lift == upright and each.lift == upright }
   }
+
+  // Nothing is at rest until every sequin that has an aim shows that side.
+  claim if not stir.is_moving {
+    every i, each in fabric.sequins {
+      if @aim_of(i) is some(aim) { each.face == aim and each.lift < on_edge }
+    }
+  }
+
+  claim every i in 0..count { @aim_of(i) == old @aim_of(i) }
 
   for index in 0..count {
     (face, lift) = (fabric.sequins[index].face, fabric.sequins[index].lift)

@@ -84,7 +84,12 @@ pub view MessageForm() {
         "There's only room for {longest_message} characters."
       </small>
     }
-    <button type="button" class="remove" disabled={workshop.chosen.message.is_empty()} on.click={workshop.remove_message()}>
+    <button
+      type="button"
+      class="remove"
+      disabled={workshop.chosen.message.is_empty()}
+      on.click={workshop.remove_message()}
+    >
       <Icon name={icons.scissors}/>"Remove the message"
     </button>
   </form>

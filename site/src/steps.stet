@@ -8,6 +8,7 @@ pub type Steps {
   // The drawing from before the step that's open.
   start: Drawing? = none,
 }
+  claim @history.max_steps >= 50
 
 pub fn Steps.new() -> Steps { Steps {} }
 
@@ -39,4 +40,19 @@ pub fn Steps.redo(edit self, take now: Drawing) -> Drawing? {
 
 fn Steps.close(edit self, now: Drawing) {
   if @start.take() is some(start) and start != now { @history.record(start) }
+}
+
+// This is only here for its claim. Whatever came earlier, Undo gives the drawing from before a
+// step, and Redo the one from after it.
+pub fn undone_and_redone(
+  take steps: Steps,
+  before: Drawing,
+  after: Drawing,
+) -> (Drawing?, Drawing?) {
+  require before != after
+  claim result == (some(before), some(after))
+
+  steps.begin(before)
+  undone = steps.undo(after)
+  (undone, steps.redo(before))
 }
