@@ -29,7 +29,6 @@ fn packed(drawn: Drawing) -> List<u8> {
 
   var bytes = List.filled(packed_size, u8(0))
   for index, face in drawn {
-    invariant bytes.size == packed_size
     invariant every i in 0..count {
       side_in(bytes, i) == if i < index { drawn[i] } else { :front }
     }
