@@ -22,7 +22,7 @@ main {
     "panel stage"
     / 17.5rem minmax(0, 1fr);
   align-content: center;
-  gap: 1.5rem 1rem;
+  gap: 1rem;
   max-width: calc(120dvh + 27rem);
   min-height: 100dvh;
   margin-inline: auto;
@@ -85,7 +85,7 @@ header p {
   flex-direction: column;
   gap: 0.3rem;
   height: auto;
-  padding: 0.7rem 0;
+  padding: 0.5rem 0;
   font-size: 0.8rem;
 }
 
@@ -111,6 +111,7 @@ header p {
 
 .message label,
 .message .remove,
+.extras button:last-child,
 .message small { grid-column: 1 / -1 }
 .message .remove { justify-self: stretch }
 
@@ -140,6 +141,7 @@ header p {
 .counts {
   display: grid;
   grid-template-columns: repeat(3, 1fr);
+  margin: 0;
   text-align: center;
 }
 

@@ -1,4 +1,5 @@
 // The controls beside the cushion.
+import browser
 import icons { Icon }
 import unicode
 import widgets/dialog
@@ -129,10 +130,16 @@ pub view UncopiedLink() {
   <dialog.Dialog aria-label="A link with your drawing" on.close={workshop.put_link_away()}>
     <label>
       "This browser wouldn't copy the link, so please copy all of it from here."
-      <textarea class="link-text" readonly value={address}></textarea>
+      <textarea class="link-text" readonly value={address} on.focus={select_link()}></textarea>
     </label>
     <footer><button on.click={workshop.put_link_away()}>"Done"</button></footer>
   </dialog.Dialog>
+}
+
+// A part of the link would be no use, so all of it is selected.
+fn select_link() {
+  field = document.query_selector(".link-text")?.as<HTMLTextAreaElement>() else return
+  field.select()
 }
 
 pub view SoundSwitch() {
