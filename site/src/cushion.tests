@@ -1,5 +1,5 @@
 import ./color { hex }
-import ./dyes { Colorway, dye }
+import ./dyes { dye, every_palette }
 import ./helpers { ring }
 import ./layers
 import ./lighting
@@ -431,12 +431,12 @@ fn look_alike(one: Cushion, other: Cushion) -> Bool {
 
 test "no pixel or glint gives a message away, even from raised sequins, until they go over" {
   set_time_limit(120s)
-  for colorway in Colorway.all {
+  for palette in every_palette() {
     // These are letters, an emoji's own color, one that would be lost on the backs, and no ink.
-    inks: List<Color?> = [colorway.lettering, hex(0x004080), colorway.back.from, none]
+    inks: List<Color?> = [palette.lettering, hex(0x004080), palette.back.from, none]
     var lettered =
-      sew(dye(colorway, List.filled_by(count, index => inks[index / 9 % 4])), drawing.smooth())
-    var blank = sew(dye(colorway, List.filled(count, none)), drawing.smooth())
+      sew(dye(palette, List.filled_by(count, index => inks[index / 9 % 4])), drawing.smooth())
+    var blank = sew(dye(palette, List.filled(count, none)), drawing.smooth())
     expect look_alike(lettered, blank)
 
     nudge: List<Touch> = [:press(1, :palm, on_scene(110, 110)), :drag(1, on_scene(110, 105))]

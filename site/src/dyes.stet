@@ -12,36 +12,48 @@ fn ombre(name: Str, from: u32, to: u32) -> Ombre { Ombre { name, from: hex(from)
 
 pub fn Ombre.at(self, share: F64) -> Color { @from.mixed_with(@to, share) }
 
-// A message's letters are in the color `lettering`.
-pub table Colorway | front: Ombre                       | back: Ombre                         | lettering: Color {
-  holly            | ombre("green", 0x1cb83c, 0x00a468) | ombre("red", 0xff2a2a, 0xf51450)    | hex(0xffd257)
-  mermaid          | ombre("teal", 0x00c8b4, 0x1482f0)  | ombre("violet", 0xd228d2, 0x7828f0) | hex(0xe6fff5)
-  midnight         | ombre("blue", 0x2846d2, 0x321e96)  | ombre("gold", 0xffc846, 0xf5961e)   | hex(0x1e1e6e)
-  sugar            | ombre("pink", 0xff6e96, 0xf03c96)  | ombre("silver", 0xdcdce6, 0xb4c3dc) | hex(0xe6146e)
-  ember            | ombre("black", 0x413c46, 0x2d2d3c) | ombre("orange", 0xff7814, 0xf5370a) | hex(0xfff5c8)
+// A message's letters are in the color `lettering`. It has to stand out from the backs, so there's
+// another for when the colors are swapped.
+pub table Colorway | front: Ombre                       | back: Ombre                         | lettering: Color | swapped_lettering: Color {
+  holly            | ombre("green", 0x1cb83c, 0x00a468) | ombre("red", 0xff2a2a, 0xf51450)    | hex(0xffd257)    | hex(0xffd257)
+  mermaid          | ombre("teal", 0x00c8b4, 0x1482f0)  | ombre("violet", 0xd228d2, 0x7828f0) | hex(0xe6fff5)    | hex(0xe6fff5)
+  midnight         | ombre("blue", 0x2846d2, 0x321e96)  | ombre("gold", 0xffc846, 0xf5961e)   | hex(0x1e1e6e)    | hex(0xfff5c8)
+  sugar            | ombre("pink", 0xff6e96, 0xf03c96)  | ombre("silver", 0xdcdce6, 0xb4c3dc) | hex(0xe6146e)    | hex(0x50145a)
+  ember            | ombre("black", 0x413c46, 0x2d2d3c) | ombre("orange", 0xff7814, 0xf5370a) | hex(0xfff5c8)    | hex(0xfff5c8)
 }
 
-pub fn Colorway.label(self) -> Text { "{@front.name} and {@back.name}" }
+// A colorway, one way round or the other.
+pub data Palette { front: Ombre, back: Ombre, lettering: Color }
+
+pub fn Colorway.palette(self, is_swapped: Bool) -> Palette {
+  if is_swapped {
+    Palette { front: @back, back: @front, lettering: @swapped_lettering }
+  } else {
+    Palette { front: @front, back: @back, lettering: @lettering }
+  }
+}
+
+pub fn Palette.label(self) -> Text { "{@front.name} and {@back.name}" }
 
 // Two colors that are this far apart are easy to tell from each other.
 const contrast = 130
 
 // Gives each sequin its own two colors, since no two come out of the dye quite alike.
-fn unlettered(colorway: Colorway) -> List<Colors> {
+fn unlettered(palette: Palette) -> List<Colors> {
   var rng = random.new(1), dyed = List<Colors>()
   for index in 0..count {
     place = pillow.on_cloth(stitch_at(index))
     share = (0.5 + 0.25 * (place.x + place.y) + 0.14 * rng.normal()).clamp(0.0, 1.0)
-    dyed.push(Colors { front: colorway.front.at(share), back: colorway.back.at(share) })
+    dyed.push(Colors { front: palette.front.at(share), back: palette.back.at(share) })
   }
 
   dyed
 }
 
 // Prints a message on the backs. The stencil has the message's color at each stitch.
-pub fn dye(colorway: Colorway, stencil: [Color?]) -> List<Colors> {
+pub fn dye(palette: Palette, stencil: [Color?]) -> List<Colors> {
   require stencil.size == count
-  spec plain = unlettered(colorway)
+  spec plain = unlettered(palette)
   claim result.size == count
   claim every i in 0..count { result[i].front == plain[i].front }
   claim every i in 0..count {
@@ -49,23 +61,23 @@ pub fn dye(colorway: Colorway, stencil: [Color?]) -> List<Colors> {
       none => result[i].back == plain[i].back
       some(ink) => {
         is_lost = ink.distance_to(plain[i].back) < contrast
-        result[i].back == if is_lost { colorway.lettering } else { ink }
+        result[i].back == if is_lost { palette.lettering } else { ink }
       }
     }
   }
 
-  var dyed = unlettered(colorway)
+  var dyed = unlettered(palette)
   for index in 0..count {
-    dyed[index].back = printed(stencil[index], dyed[index].back, colorway.lettering)
+    dyed[index].back = printed(stencil[index], dyed[index].back, palette.lettering)
   }
 
   dyed
 }
 
 // The harm to rule out is a message that can be read without stroking.
-pub proof fn fronts_give_nothing_away(colorway: Colorway, one: [Color?], other: [Color?]) {
+pub proof fn fronts_give_nothing_away(palette: Palette, one: [Color?], other: [Color?]) {
   require one.size == count, other.size == count
-  claim every i in 0..count { dye(colorway, one)[i].front == dye(colorway, other)[i].front }
+  claim every i in 0..count { dye(palette, one)[i].front == dye(palette, other)[i].front }
 }
 
 // An emoji keeps its own colors, unless they'd be lost against the ground, as a red heart's would.

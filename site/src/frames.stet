@@ -104,7 +104,8 @@ fn pen_of(selector: Str) -> CanvasRenderingContext2D? {
 }
 
 fn colors_of(design: Design) -> List<Colors> {
-  dyes.dye(design.colorway, lettering.stencil(design.message, design.colorway.lettering))
+  palette = design.palette()
+  dyes.dye(palette, lettering.stencil(design.message, palette.lettering))
 }
 
 fn Display.change_to(edit self, design: Design, links_opened: Int, leftovers: [Touch]) {

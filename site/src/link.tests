@@ -10,6 +10,17 @@ test "an old link opens smooth, as it did" {
   expect Link.from_code("holly.") == Link { design: Design { message: "" } }
 }
 
+test "a link is swapped only if it says so, even if its message spells that" {
+  expect Link.from_code("2.mermaid-swapped..smooth.end")
+    == Link { design: Design { colorway: :mermaid, is_swapped: true, message: "" } }
+  for code in ["2.mermaid..smooth.end", "mermaid."] {
+    expect Link.from_code(code) == Link { design: Design { colorway: :mermaid, message: "" } }
+  }
+
+  expect Link.from_code(Link { design: Design { message: "-swapped" } }.code())?.design.is_swapped
+    == false
+}
+
 // Links that have been sent have to go on opening, so this pins the order of the bits.
 test "the sequins are written in reading order, from each byte's lowest bit" {
   var drawn = drawing.smooth()
@@ -32,7 +43,7 @@ test "a link opens exactly, and is damaged if it has lost any of its end" (
 }
 
 test "that goes for the longest link too" {
-  design = Design { colorway: :midnight, message: "😀".repeat(30) }
+  design = Design { colorway: :midnight, is_swapped: each(false, true), message: "😀".repeat(30) }
   expect_whole_or_damaged(Link { design, drawn: random_drawing(6) })
 }
 

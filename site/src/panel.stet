@@ -4,7 +4,7 @@ import icons { Icon }
 import unicode
 import widgets/dialog
 import ./design { Message, longest_message }
-import ./dyes { Colorway }
+import ./dyes { Colorway, Palette }
 import ./frames
 import ./hand { Tool }
 import ./play
@@ -99,14 +99,15 @@ pub view MessageForm() {
 pub view Colorways() {
   <div class="colorways" role="group" aria-label="Colors">
     for colorway in Colorway.all {
+      palette = colorway.palette(workshop.chosen.is_swapped)
       <button
         class="plain"
-        aria-label={colorway.label()}
-        data-tip={colorway.label()}
+        aria-label={palette.label()}
+        data-tip={palette.label()}
         aria-pressed={colorway == workshop.chosen.colorway}
         on.click={workshop.choose_colors(colorway)}
       >
-        <Swatch colorway={colorway}/>
+        <Swatch palette={palette}/>
       </button>
     }
   </div>
@@ -155,8 +156,8 @@ pub view SoundSwitch() {
 }
 
 // A sequin that's half of each color.
-view Swatch(colorway: Colorway) {
-  (front, back) = (colorway.front.at(0.5), colorway.back.at(0.5))
+view Swatch(palette: Palette) {
+  (front, back) = (palette.front.at(0.5), palette.back.at(0.5))
 
   <svg viewBox="-10 -10 20 20" aria-hidden="true">
     <circle r="10" fill="rgb({front.red} {front.green} {front.blue})"/>
@@ -166,12 +167,12 @@ view Swatch(colorway: Colorway) {
 }
 
 pub view Counts() {
-  colorway = workshop.chosen.colorway
+  palette = workshop.chosen.palette()
   tally = frames.tally
 
   <dl class="counts">
-    <div><dt>{colorway.front.name}</dt><dd>{tally.fronts.with_commas()}</dd></div>
+    <div><dt>{palette.front.name}</dt><dd>{tally.fronts.with_commas()}</dd></div>
     <div><dt>"on edge"</dt><dd>{tally.on_edge.with_commas()}</dd></div>
-    <div><dt>{colorway.back.name}</dt><dd>{tally.backs.with_commas()}</dd></div>
+    <div><dt>{palette.back.name}</dt><dd>{tally.backs.with_commas()}</dd></div>
   </dl>
 }
