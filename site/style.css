@@ -22,7 +22,7 @@ main {
     "panel stage"
     / 17.5rem minmax(0, 1fr);
   align-content: center;
-  gap: 1rem;
+  gap: 0.75rem 1rem;
   max-width: calc(120dvh + 27rem);
   min-height: 100dvh;
   margin-inline: auto;
@@ -58,11 +58,11 @@ header p {
   position: relative;
   display: grid;
   align-content: start;
-  gap: 1rem;
+  gap: 0.75rem;
 }
 
 .panel button:not(.primary, .plain),
-.panel input {
+.message input {
   border-color: rgb(255 255 255 / 0.16);
   background-color: rgb(255 255 255 / 0.04);
 }
@@ -99,7 +99,7 @@ header p {
   display: grid;
   grid-template-columns: 1fr 1fr;
   gap: 0.5rem;
-  margin-top: -0.5rem;
+  margin-top: -0.25rem;
 }
 
 .message,
@@ -135,6 +135,7 @@ header p {
 
 .colorways button[aria-pressed="true"] { border-color: #f3d894 }
 .colorways svg { display: block; width: 100%; height: 100% }
+.swap { padding: 0.35rem 0.25rem 0 }
 
 .toasts { --toasts-inset: 1rem auto auto 1.5rem }
 

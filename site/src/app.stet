@@ -55,7 +55,7 @@ view Page() {
         <panel.Sweeps/>
         <panel.Counts/>
         <panel.MessageForm/>
-        <panel.Colorways/>
+        <div><panel.Colorways/><panel.SwapSwitch/></div>
         <div class="extras"><panel.CopyLink/><panel.SoundSwitch/><panel.CopyDrawing/></div>
       </div>
     </main>

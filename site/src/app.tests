@@ -24,9 +24,9 @@ test "a phone shows the cushion, the tools, Undo and Redo, and a wider window ev
   set_time_limit(120s)
   (width, needed, how_many) = each(
     (390, "#sequins, .tools button, .pair button", 10),
-    (1100, "#sequins, main button, main input", 21),
+    (1100, "#sequins, main button, main input", 22),
   )
-  tab = open_cushion(each("/", "/#holly."))
+  tab = open_cushion(each("/", "/#holly.", "/#2.holly-swapped..smooth.end"))
   tab.resize(width, 760)
   wait(200ms)
   boxes = tab.bounding_boxes(css(needed))

@@ -70,6 +70,8 @@ pub fn draw_ring(tab: BrowserTab) {
 
 pub const field = "Hide a message on the backs"
 
+pub const swap = "Swap the colors"
+
 pub fn sew(tab: BrowserTab, message: Str) {
   tab.type(field, message)
   tab.press_in(field, "enter")
@@ -80,6 +82,8 @@ pub fn counts(tab: BrowserTab) -> List<Int> {
   tab.texts(css(".counts dd")).map(text => text.replace(",", "").to_int() else -1)
 }
 
+pub fn count_names(tab: BrowserTab) -> List<Text> { tab.texts(css(".counts dt")) }
+
 // The red, green and blue of a few pixels round a place, added up, since any one may be a shadow or
 // a glint.
 pub fn shade_at(tab: BrowserTab, x: F64, y: F64) -> (Int, Int, Int) {
@@ -89,6 +93,11 @@ pub fn shade_at(tab: BrowserTab, x: F64, y: F64) -> (Int, Int, Int) {
   })
 
   (near.sum(pixel => pixel.r), near.sum(pixel => pixel.g), near.sum(pixel => pixel.b))
+}
+
+// The hues on the ring that `draw_ring` draws, and in its middle.
+pub fn ring_and_ground(tab: BrowserTab) -> (Hue, Hue) {
+  (hue_at(tab, 13.0, 43.3), hue_at(tab, 30.0, 44.0))
 }
 
 pub type Hue = green | red | yellow | blue

@@ -113,6 +113,18 @@ pub view Colorways() {
   </div>
 }
 
+pub view SwapSwitch() {
+  <label class="swap">
+    <input
+      type="checkbox"
+      role="switch"
+      checked={workshop.chosen.is_swapped}
+      on.change={workshop.set_swapped(checked)}
+    />
+    "Swap the colors"
+  </label>
+}
+
 pub view CopyLink() {
   <button on.click={workshop.copy_link()}>
     <Icon name={icons.link}/>"Copy a link for a friend"

@@ -1,6 +1,9 @@
 import codec
-import test_tabs { BrowserTab, TestColor, css, wait }
-import ./helpers { Hue, counts, field, hue_at, open_cushion, pixels_per_unit, sew, stroke }
+import test_tabs { BrowserTab, TestColor, css, role, wait }
+import ./helpers {
+  Hue, count_names, counts, field, hue_at, open_cushion, pixels_per_unit, ring_and_ground, sew,
+  stroke, swap,
+}
 
 with test_tabs
 
@@ -114,7 +117,7 @@ test "new colors keep the drawing from their first picture, and start no demonst
     expect counts(tab) == drawn
   }
 
-  expect (hue_at(tab, 13.0, 43.3), hue_at(tab, 30.0, 44.0)) == (:yellow, :blue)
+  expect ring_and_ground(tab) == (:yellow, :blue)
 }
 
 test "a pasted link leaves nothing of the drawing, even if it's the address that the tab has" {
@@ -179,17 +182,26 @@ test "the opening demonstration doesn't uncover a friend's message" {
 }
 
 // The ways to come by a cushion that has somebody's message on it.
-type Arrival = opened | reloaded | pasted | gone_back_to | recolored | sewn_and_recolored
+type Arrival =
+  | opened
+  | reloaded
+  | pasted
+  | gone_back_to
+  | recolored
+  | sewn_and_recolored
+  | swapped
+  | sewn_and_swapped
 
 const with_a_t = "/#holly.VA"
 
 // The last step is taken after `pause`, while whatever the one before it began may be going on.
 fn arrive(way: Arrival, pause: Duration) -> BrowserTab {
-  first_address = if way is :pasted | :sewn_and_recolored { "/" } else { with_a_t }
+  is_sewn = way is :sewn_and_recolored | :sewn_and_swapped
+  first_address = if is_sewn or way == :pasted { "/" } else { with_a_t }
   tab = open_cushion(first_address, is_calm: false)
   tab.set_frame_rate(5)
   if way == :gone_back_to { tab.visit("/#sugar.") }
-  if way == :sewn_and_recolored { sew(tab, "T") }
+  if is_sewn { sew(tab, "T") }
 
   wait(pause)
   match way {
@@ -198,6 +210,7 @@ fn arrive(way: Arrival, pause: Duration) -> BrowserTab {
     :pasted => tab.visit(with_a_t)
     :gone_back_to => tab.back()
     :recolored | :sewn_and_recolored => tab.click("blue and gold")
+    :swapped | :sewn_and_swapped => tab.click(swap)
   }
 
   tab
@@ -251,4 +264,130 @@ test "a message is sewn whole if it has up to 30 characters of any size, and oth
       and tab.value(field) == too_long
     expect tab.is_disabled("Sew it") and tab.is_visible("There's only room for 30 characters.")
   }
+}
+
+const plain_holly = "/#2.holly..smooth.end"
+
+test "a swapped cushion is red when it's smooth, and green when it's flipped" {
+  set_time_limit(120s)
+  tab = open_cushion(plain_holly)
+  expect not tab.is_checked(swap)
+  tab.click(swap)
+  wait(100ms)
+  expect count_names(tab) == ["red", "on edge", "green"] and tab.is_disabled("Undo")
+  expect counts(tab) == [4428, 0, 0] and hues(tab).all(hue => hue == :red)
+
+  tab.click("Flip all")
+  wait(2s)
+  expect counts(tab) == [0, 0, 4428] and hues(tab).all(hue => hue == :green)
+  tab.click("Smooth all")
+  wait(2s)
+  expect counts(tab) == [4428, 0, 0] and hues(tab).all(hue => hue == :red)
+  stroke(tab, (41.0, 70.0), (41.0, 18.0))
+  expect hues(tab) == [:green, :red, :red, :green, :red]
+}
+
+// This link has the side of every sequin.
+fn drawing_link(tab: BrowserTab) -> Text {
+  tab.click("Copy a link with my drawing")
+  wait(100ms)
+  tab.copied() else panic("no link was copied")
+}
+
+test "a swap keeps the drawing and isn't a step, and a second one gives everything back" {
+  set_time_limit(120s)
+  tab = open_cushion(plain_holly)
+  helpers.draw_ring(tab)
+  wait(2s)
+  (drawn, link, pixels) = (counts(tab), drawing_link(tab), samples(tab))
+  expect ring_and_ground(tab) == (:red, :green)
+
+  tab.click(swap)
+  wait(100ms)
+  expect ring_and_ground(tab) == (:green, :red)
+  expect counts(tab) == drawn and count_names(tab) == ["red", "on edge", "green"]
+  expect drawing_link(tab) == link.replace("#2.holly.", "#2.holly-swapped.")
+
+  tab.click("Undo")
+  wait(2s)
+  expect counts(tab) == [4428, 0, 0] and ring_and_ground(tab) == (:red, :red)
+  expect tab.is_checked(swap) and tab.is_disabled("Undo")
+
+  tab.click("Redo")
+  wait(2s)
+  expect tab.is_checked(swap)
+  tab.click(swap)
+  wait(100ms)
+  expect (counts(tab), drawing_link(tab), samples(tab)) == (drawn, link, pixels)
+  expect count_names(tab) == ["green", "on edge", "red"]
+}
+
+fn swatches(tab: BrowserTab, part: Str, attribute: Str) -> List<Text> {
+  List.filled_by(5, index => {
+    tab.attribute(css(".colorways button:nth-child({index + 1}){part}"), attribute) else ""
+  })
+}
+
+test "the swatches follow the switch, which stays on for other colors and messages" {
+  set_time_limit(120s)
+  tab = open_cushion(plain_holly)
+  (fronts, backs) = (swatches(tab, " circle[r='10']", "fill"), swatches(tab, " path", "fill"))
+  tab.click(swap)
+  names: List<Text> = [
+    "red and green", "violet and teal", "gold and blue", "silver and pink", "orange and black",
+  ]
+  expect swatches(tab, "", "aria-label") == names and swatches(tab, "", "data-tip") == names
+  expect swatches(tab, " circle[r='10']", "fill") == backs
+    and swatches(tab, " path", "fill") == fronts
+  expect fronts != backs
+
+  tab.click("gold and blue")
+  helpers.draw_ring(tab)
+  expect tab.is_checked(swap) and ring_and_ground(tab) == (:blue, :yellow)
+  expect count_names(tab) == ["gold", "on edge", "blue"]
+  sew(tab, "T")
+  expect tab.address() == "/#2.midnight-swapped.VA.smooth.end"
+  tab.click("Remove the message")
+  expect tab.address() == "/#2.midnight-swapped..smooth.end"
+}
+
+fn brightness_at(tab: BrowserTab, x: F64, y: F64) -> Int {
+  (red, green, blue) = helpers.shade_at(tab, x, y)
+  red + green + blue
+}
+
+test "a message stands out from the swapped backs in every colorway" {
+  set_time_limit(120s)
+  tab = open_cushion("/#2.{each(Colorway.all).name}-swapped.VA.smooth.end")
+  tab.click("Flip all")
+  wait(2s)
+  lettered = on_a_t.map(((x, y)) => brightness_at(tab, x, y))
+  tab.click("Remove the message")
+  wait(100ms)
+  plain = on_a_t.map(((x, y)) => brightness_at(tab, x, y))
+
+  // These are sums of five pixels.
+  for place in 0..3 { expect (lettered[place] - plain[place]).abs() > 5 * 100 }
+  expect lettered[3..] == plain[3..]
+}
+
+test "the switch works from the keyboard, and leaves Undo and Redo their keys" {
+  set_time_limit(120s)
+  tab = open_cushion(plain_holly)
+  helpers.draw_ring(tab)
+  drawn = counts(tab)
+  tab.press_in("black and orange", "tab")
+  expect tab.is_focused(role(:switch, swap))
+  tab.press("space")
+  wait(100ms)
+  expect tab.is_checked(role(:switch, swap)) and ring_and_ground(tab) == (:green, :red)
+
+  tab.press("ctrl+z")
+  wait(1s)
+  expect counts(tab) == [4428, 0, 0] and tab.is_checked(swap)
+  tab.press("ctrl+shift+z")
+  wait(1s)
+  tab.press("space")
+  wait(100ms)
+  expect counts(tab) == drawn and not tab.is_checked(swap)
 }

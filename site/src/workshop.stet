@@ -73,6 +73,8 @@ pub fn remove_message() { change_to(Design { ..@chosen, message: "" }) }
 
 pub fn choose_colors(colorway: Colorway) { change_to(Design { ..@chosen, colorway }) }
 
+pub fn set_swapped(is_swapped: Bool) { change_to(Design { ..@chosen, is_swapped }) }
+
 fn change_to(design: Design) {
   if design == @chosen { return }
   @chosen = design
