@@ -1,6 +1,8 @@
-import test_tabs { BrowserTab, css, wait }
+import test_tabs { BrowserTab, becomes_true, css, wait }
 import ./cushion { random_drawing }
-import ./helpers { counts, draw_ring, hue_at, open_cushion, sew, stroke }
+import ./helpers {
+  Hue, count_names, counts, draw_ring, hue_at, open_cushion, ring_and_ground, sew, stroke, swap,
+}
 
 with test_tabs
 
@@ -45,24 +47,25 @@ test "only the link with the drawing gives the message away" {
   }
 }
 
-fn longest_link() -> Text {
-  design = Design { colorway: :midnight, message: "😀".repeat(30) }
+fn longest_link(is_swapped: Bool = false) -> Text {
+  design = Design { colorway: :midnight, is_swapped, message: "😀".repeat(30) }
   "/#{Link { design, drawn: random_drawing(6) }.code()}"
 }
 
 test "the longest link opens exactly, whether it's loaded or pasted, with no demonstration" {
   set_time_limit(120s)
   is_pasted = each(false, true)
-  tab = open_cushion(if is_pasted { "/" } else { longest_link() }, is_calm: false)
+  longest = longest_link(is_swapped: each(false, true))
+  tab = open_cushion(if is_pasted { "/" } else { longest }, is_calm: false)
   if is_pasted {
     wait(1s)
-    tab.visit(longest_link())
+    tab.visit(longest)
   }
 
   wait(1s)
   backs = random_drawing(6).count(face => face == :back)
   expect counts(tab) == [4428 - backs, 0, backs] and tab.is_disabled("Undo")
-  expect copied_by(tab, with_drawing) == longest_link()
+  expect copied_by(tab, with_drawing) == longest
 }
 
 test "none of a link that has lost its end is used" {
@@ -244,4 +247,69 @@ test "an old link opens hidden over any drawing, and removing its message leaves
   tab.click("Undo")
   wait(1s)
   expect counts(tab) == untouched and tab.address() == "/#2.holly..smooth.end"
+}
+
+test "a swap lasts through a reload, and both kinds of link carry it" {
+  set_time_limit(120s)
+  tab = open_cushion("/#2.holly..smooth.end")
+  tab.click(swap)
+  draw_ring(tab)
+  ring = counts(tab)
+  tab.reload()
+  expect tab.is_checked(swap) and counts(tab) == ring
+
+  // Nothing is painted until the first picture.
+  expect becomes_true(1s, () => helpers.shade_at(tab, 30.0, 44.0) != (0, 0, 0))
+  expect ring_and_ground(tab) == (:green, :red)
+  (ringed, smooth) = (copied_by(tab, with_drawing), copied_by(tab, for_a_friend))
+  tab.close()
+
+  for address in [ringed, smooth] {
+    friend = open_cushion(address, browser: "friend")
+    expect friend.is_checked(swap) and count_names(friend) == ["red", "on edge", "green"]
+    expect counts(friend) == if address == ringed { ring } else { untouched }
+    expect ring_and_ground(friend) == (if address == ringed { Hue.green } else { Hue.red }, Hue.red)
+    friend.close()
+  }
+}
+
+test "a swap lasts through a reload even if nothing can be stored" {
+  set_time_limit(120s)
+  tab = open_cushion()
+  tab.set_storage_full(true)
+  tab.click(swap)
+  tab.reload()
+  wait(300ms)
+  expect tab.is_checked(swap) and hue_at(tab, 30.0, 44.0) == :red
+}
+
+test "a swapped link that has lost any of its end gives a green cushion, with the switch off" {
+  set_time_limit(120s)
+  tab = open_cushion("/#2.holly..smooth.end")
+  tab.set_frame_rate(5)
+  tab.click(swap)
+  whole = copied_by(tab, for_a_friend)
+  for size in 3..whole.size {
+    tab.visit(whole)
+    expect becomes_true(10s, () => not tab.is_visible(damaged)) and tab.is_checked(swap)
+    tab.visit(whole[..size])
+    wait(400ms)
+    expect tab.is_visible(damaged) and not tab.is_checked(swap)
+    expect counts(tab) == untouched and hue_at(tab, 30.0, 44.0) == :green
+  }
+}
+
+test "a link from before there was a switch turns it off, and Back turns it on again" {
+  set_time_limit(120s)
+  tab = open_cushion("/#2.holly..smooth.end")
+  tab.click(swap)
+  tab.visit(each("/#2.mermaid..smooth.end", "/#mermaid."))
+  wait(200ms)
+  expect not tab.is_checked(swap) and count_names(tab) == ["teal", "on edge", "violet"]
+  (red, green, _) = helpers.shade_at(tab, 30.0, 44.0)
+  expect counts(tab) == untouched and green > 2 * red
+
+  tab.back()
+  wait(200ms)
+  expect tab.is_checked(swap) and hue_at(tab, 30.0, 44.0) == :red
 }
