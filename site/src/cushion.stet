@@ -97,6 +97,17 @@ export fn sew_again(cushion: Cushion, colors: [Colors]) -> Cushion {
   sewn
 }
 
+// So swapping the colors twice gives back the drawing, whatever was going on at the first swap.
+pub proof fn twice_sewn_keeps_the_drawing(cushion: Cushion, first: [Colors], second: [Colors]) {
+  claim if sew_again(cushion, first) returns once {
+    if sew_again(once, second) returns twice {
+      every i, each in twice.fabric.sequins {
+        each.colors == second[i] and each.face == cushion.outcome()[i]
+      }
+    }
+  }
+}
+
 // Applies the touches since the last frame, and then lets some time pass.
 export fn advance(edit cushion: Cushion, touches: [Touch], seconds: F64) -> Report {
   claim cushion.follows_from(old cushion)

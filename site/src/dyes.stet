@@ -38,16 +38,18 @@ pub fn Palette.label(self) -> Text { "{@front.name} and {@back.name}" }
 // Two colors that are this far apart are easy to tell from each other.
 const contrast = 130
 
-// Gives each sequin its own two colors, since no two come out of the dye quite alike.
-fn unlettered(palette: Palette) -> List<Colors> {
-  var rng = random.new(1), dyed = List<Colors>()
-  for index in 0..count {
+// How far along its ombres each sequin is, since no two come out of the dye quite alike.
+fn shares() -> List<F64> {
+  var rng = random.new(1)
+  List.filled_by(count, index => {
     place = pillow.on_cloth(stitch_at(index))
-    share = (0.5 + 0.25 * (place.x + place.y) + 0.14 * rng.normal()).clamp(0.0, 1.0)
-    dyed.push(Colors { front: palette.front.at(share), back: palette.back.at(share) })
-  }
+    (0.5 + 0.25 * (place.x + place.y) + 0.14 * rng.normal()).clamp(0.0, 1.0)
+  })
+}
 
-  dyed
+// Gives each sequin its own two colors.
+fn unlettered(palette: Palette) -> List<Colors> {
+  shares().map(share => Colors { front: palette.front.at(share), back: palette.back.at(share) })
 }
 
 // Prints a message on the backs. The stencil has the message's color at each stitch.
@@ -78,6 +80,15 @@ pub fn dye(palette: Palette, stencil: [Color?]) -> List<Colors> {
 pub proof fn fronts_give_nothing_away(palette: Palette, one: [Color?], other: [Color?]) {
   require one.size == count, other.size == count
   claim every i in 0..count { dye(palette, one)[i].front == dye(palette, other)[i].front }
+}
+
+// Before any message is printed, each sequin has just the two colors that it would have had.
+pub proof fn swap_exchanges_the_colors(colorway: Colorway) {
+  spec usual = unlettered(colorway.palette(false))
+  spec swapped = unlettered(colorway.palette(true))
+  claim every i in 0..count {
+    swapped[i].front == usual[i].back and swapped[i].back == usual[i].front
+  }
 }
 
 // An emoji keeps its own colors, unless they'd be lost against the ground, as a red heart's would.

@@ -1,6 +1,7 @@
 // What a link holds, and how that's written after its #.
 import ./design { Design }
 import ./drawing { Drawing }
+import ./dyes { Colorway }
 
 pub data Link { design: Design = Design {}, drawn: Drawing = drawing.smooth() }
 
@@ -24,4 +25,42 @@ pub fn Link.from_code(code: Str) -> Link? {
 pub proof fn cut_short_is_damaged(link: Link, start: Str) {
   require link.code().starts_with(start), start != link.code()
   claim Link.from_code(start) is none
+
+  // A whole link has four dots, and a start of it that ends in ".end" has too few.
+  prove dots(link.design.code()) == 1
+  prove dots(drawing.code(link.drawn)) == 0
+  prove dots(link.code()) == 4
+
+  if start.ends_with(".end") { earlier_end_has_fewer_dots(link.code(), start) }
+  if start.starts_with("2.") { needs_four_dots(start) }
+}
+
+spec fn dots(text: [u8]) -> Int { text.count_of('.') }
+
+proof fn earlier_end_has_fewer_dots(whole: [u8], start: [u8]) {
+  require whole.starts_with(start), start != whole, whole.ends_with(".end"), start.ends_with(".end")
+  claim dots(start) < dots(whole)
+
+  prove start.size <= whole.size - 4
+  prove whole == start + whole[start.size..]
+  prove whole[start.size..][whole.size - 4 - start.size] == '.'
+  prove dots(whole[start.size..]) > 0
+}
+
+proof fn needs_four_dots(code: Str) {
+  require code.starts_with("2.")
+  claim if Link.from_code(code) is not none { code.ends_with(".end") and dots(code) >= 4 }
+
+  rest = code.strip_prefix("2.") else return
+  middle = rest.strip_suffix(".end") else return
+  (design_code, some(drawing_code)) = middle.cut_last('.') else return
+  prove code == "2.{design_code}.{drawing_code}.end"
+  prove dots(code) == 3 + dots(design_code) + dots(drawing_code)
+  prove if Design.from_code(design_code) is not none { dots(design_code) >= 1 }
+}
+
+// Another harm is a link that was sent before there was a swap, and now opens in other colors.
+pub proof fn earlier_links_are_not_swapped(colorway: Colorway, code: Str) {
+  require code.starts_with("{colorway.name}.") or code.starts_with("2.{colorway.name}.")
+  claim if Link.from_code(code) is some(link) { not link.design.is_swapped }
 }
