@@ -41,10 +41,8 @@ proof fn earlier_end_has_fewer_dots(whole: [u8], start: [u8]) {
   require whole.starts_with(start), start != whole, whole.ends_with(".end"), start.ends_with(".end")
   claim dots(start) < dots(whole)
 
-  prove start.size <= whole.size - 4
-  prove whole == start + whole[start.size..]
+  // The whole's last dot is in the part that was cut off.
   prove whole[start.size..][whole.size - 4 - start.size] == '.'
-  prove dots(whole[start.size..]) > 0
 }
 
 proof fn needs_four_dots(code: Str) {
