@@ -71,3 +71,73 @@ Each of these was seen. They look deliberate, but could hurt someone.
   scribble on a processor slowed six times. 24 messages in several colors were looked at.
 - **Not tried:** another browser, a screen reader, the sound, and Enter in a real address bar on the
   address that the tab already has.
+
+## 2027-01-09, a second look, at cb30273
+
+Three more bugs were seen, all in the built page in Chromium 156. None of them loses a drawing. The
+code hasn't changed since the review above, whose bugs are still open, and the ring is the same.
+
+### 1. A message in Hebrew or Arabic is sewn in the wrong order
+
+- **Input.** Sew `מזל טוב!` ("Mazel tov!"), `مبروك!` ("Congratulations!") or `אני אוהב את Sam` ("I
+  love Sam"), and look at its showing, or press Flip all.
+- **Right answer.** The message reads as it was typed. These are read from right to left, so what
+  was typed last, the `!` or the name, belongs at the left end of its line.
+- **What it did.** It put that at the right end, where the line begins. So the first reads as
+  "Mazel / !tov" would, the second as "!Congratulations", and the third has its last two words
+  exchanged. A link shows the same. Arabic that ends in its own question mark, `؟`, was right.
+
+### 2. The cushion goes blank when the browser resets its graphics
+
+- **Input.** Draw the ring and let it rest. Then have the browser's graphics process start again, as
+  it does after a driver is reset. To see it, run Chromium with `--enable-gpu --use-angle=swiftshader
+  --ignore-gpu-blocklist`, and send it the DevTools command `Browser.crashGpuProcess`. The canvas is
+  told `contextlost`, and then `contextrestored`.
+- **Right answer.** The ring is painted again, with its stars, since the page still has the drawing.
+- **What it did.** There was an empty black cushion inside the cord, beside counts of 4,249 green and
+  179 red, and it was still empty 30 seconds later. Pointing at it or pressing Flip all brought the
+  sequins back, but the stars on them stayed away until a reload.
+
+### 3. In a light high-contrast theme, the chosen tool can't be read
+
+- **Input.** Open the page with forced colors on white, which was done here by emulating
+  `forced-colors: active`, and choose the Pen.
+- **Right answer.** Its name and icon can be read, as those of the other four tools can.
+- **What it did.** They were pale gold on cream, at a contrast of about 1.3 to 1. The tool still
+  works, so this one is small.
+
+### For the owner to decide
+
+Each of these was seen. They follow from what README.md says, but could hurt someone.
+
+- **Enter in the address bar wipes the drawing for good.** Draw the ring, and press Ctrl+L and Enter,
+  as some people do to reload. The cushion is smooth, Undo is disabled, and a reload doesn't bring
+  the ring back. It's the same at the page's plain address, with no link in it.
+- **Sewing a message and then reloading loses the drawing.** The showing leaves the cushion smooth,
+  and a reload clears the Undo that would bring the ring back. Nothing on the page says that sewing
+  will clear a drawing, or that Undo brings it back.
+- **The demonstration draws on a cushion that was meant to be smooth,** unless the device asks for
+  less motion. TICKET.md's fourth case has a friend's link open with 4,428 red. It does, but within
+  five seconds `#2.holly-swapped..smooth.end` had 3,982 red, 20 on edge and 426 green. Smooth all and
+  a reload brought the stroke back too. Should it be left out after a reload, or for a link?
+
+### What else was tried, and held
+
+- **The whole page, with motion on.** 40 random sessions of 30 actions mixed fingers, cancelled
+  touches, a stylus, the mouse, the arrows, waves, messages, Undo, Redo, colors and resizing. In each,
+  a link copied just after the last action had the drawing that the cushion came to rest in, and two
+  swaps and a reload kept it. Nothing panicked, and no hand was left down.
+- **The real address bar.** Pasting the address that the tab already had gave just what the link
+  holds, for both kinds of link. A query or `index.html` in the address did no harm.
+- **Getting a drawing back** after the tab crashed, after the browser restored its session, and by
+  Back to a page in the browser's cache, with a reload after it. The switch followed Back and Forward.
+- **Keys and the mouse.** Ctrl+Z on the switch, with Caps Lock and on a Russian keyboard, Redo from a
+  disabled Undo button, a stroke that leaves the cushion, and a second button during a stroke.
+- **The sound** plays clicks only while it's on and sequins go over, and its switch follows a reload
+  and another tab. The dialog for a link that can't be copied opens again after Escape.
+- **The rest.** In 12 windows, from 568 by 320 up, no control was covered or off the side. The
+  controls have the right names and states in the accessibility tree. The Wasm's memory stopped
+  growing at 25 MB in 1,000 swaps. A comb's green tracks through red can be seen, though one green
+  sequin among red ones shows only as a gap.
+- **Not tried:** another browser, a real screen reader, a phone's own keyboard, listening to the
+  sound, and a tab that the browser has put away to save memory.
