@@ -64,6 +64,16 @@ test "a hidden message isn't spelled out on the page, in its title or in its add
   expect [tab.screen(), tab.title(), tab.address()].all(text => not text.contains("MARRY"))
 }
 
+test "Undo and Redo in the field don't spell out a message that has been sewn" {
+  set_time_limit(120s)
+  tab = open_cushion()
+  sew(tab, "IT'S A GIRL")
+  for keys in ["ctrl+z", "ctrl+shift+z"] {
+    tab.press(keys)
+    expect tab.value(field) == ""
+  }
+}
+
 test "a second message replaces the first, and Flip all keeps it showing" {
   set_time_limit(120s)
   tab = open_cushion()
