@@ -1,4 +1,5 @@
 import codec
+import random
 import test_tabs { BrowserTab, TestColor, css, role, wait }
 import ./helpers {
   Hue, count_names, counts, field, hue_at, open_cushion, pixels_per_unit, ring_and_ground, sew,
@@ -72,6 +73,74 @@ test "Undo and Redo in the field don't spell out a message that has been sewn" {
     tab.press(keys)
     expect tab.value(field) == ""
   }
+}
+
+type Edit = letter | paste | backspace | undo | redo
+
+fn edit_with(tab: BrowserTab, step: Edit, letter: Str) {
+  match step {
+    :letter => tab.press_in(field, letter)
+    :paste => tab.paste(field, letter)
+    :backspace => tab.press_in(field, "backspace")
+    :undo => tab.press_in(field, "ctrl+z")
+    :redo => tab.press_in(field, "ctrl+shift+z")
+  }
+}
+
+test "however the field is edited, it only ever has what was typed since the last sewing" {
+  set_time_limit(120s)
+  var rng = random.new(each(1, 2, 3))
+  tab = open_cushion()
+
+  // Each message is made of its own letter.
+  for (letter, is_by_button) in [("a", false), ("b", true), ("c", false)] {
+    drawn = List.filled_by(12, _ => Edit.all[rng.below(Edit.all.size)])
+    for step in drawn + [:letter] {
+      edit_with(tab, step, letter)
+      expect tab.value(field).replace(letter, "") == ""
+    }
+
+    if is_by_button { tab.click("Sew it") } else { tab.press("enter") }
+    expect tab.value(field) == ""
+  }
+}
+
+test "a corrected message stays out of the field, which can still undo what's typed next" {
+  set_time_limit(120s)
+  tab = open_cushion()
+  tab.type(field, "IT'S A BOY")
+  for key in ["backspace", "backspace", "backspace", "G", "I", "R", "L"] { tab.press(key) }
+  expect tab.value(field) == "IT'S A GIRL"
+  if each(false, true) {
+    tab.click("Sew it")
+    tab.focus(field)
+  } else {
+    tab.press("enter")
+  }
+
+  for keys in ["ctrl+z", "ctrl+shift+z"] {
+    for _ in 0..10 {
+      tab.press(keys)
+      expect tab.is_focused(field) and tab.value(field) == ""
+    }
+  }
+
+  for (key, text) in [("H", "H"), ("I", "HI"), ("ctrl+z", ""), ("ctrl+shift+z", "HI")] {
+    tab.press(key)
+    expect tab.value(field) == text
+  }
+}
+
+test "after the button has sewn a message, Ctrl+Z still brings the drawing back" {
+  set_time_limit(120s)
+  tab = open_cushion()
+  helpers.draw_ring(tab)
+  tab.type(field, "T")
+  tab.click("Sew it")
+  wait(200ms)
+  tab.press("ctrl+z")
+  wait(1s)
+  expect counts(tab) == [4249, 0, 179] and tab.value(field) == ""
 }
 
 test "a second message replaces the first, and Flip all keeps it showing" {
