@@ -62,18 +62,23 @@ view CombIcon() {
 // The field has no `maxlength`, which counts most emoji twice and cuts them off without a word.
 pub view MessageForm() {
   var draft = ""
+  var messages_sewn = 0
   live message = Message.of(unicode.trim(@draft))
 
-  // The field is emptied, or it would give the message away.
+  // The field would give the message away, and so would its Undo and Redo if it were only emptied.
+  // So a new one takes its place.
   fn hide() {
     workshop.hide(@message else return)
     @draft = ""
+    @messages_sewn += 1
+    if document.active_element?.id == "message" { Window.focus("message") }
   }
 
   <form class="message" on.submit={hide()}>
     <label for="message">"Hide a message on the backs"</label>
     <input
       id="message"
+      key={@messages_sewn}
       value={edit @draft}
       aria-invalid={@message is none}
       placeholder="A few words, or an emoji"
