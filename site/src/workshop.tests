@@ -313,3 +313,22 @@ test "a link from before there was a switch turns it off, and Back turns it on a
   wait(200ms)
   expect tab.is_checked(swap) and hue_at(tab, 30.0, 44.0) == :red
 }
+
+const all_red: Drawing = List.filled(4428, :back)
+
+test "Back to a link shows its own drawing, and not that of another with the same design" {
+  set_time_limit(120s)
+  tab = open_cushion()
+  draw_ring(tab)
+  ringed = copied_by(tab, with_drawing)
+  tab.visit(ringed)
+
+  // The query makes this load the page again, and Back too.
+  tab.visit("/?again#{Link { design: Design { message: "" }, drawn: all_red }.code()}")
+  tab.back()
+  expect tab.address() == ringed and counts(tab) == [4249, 0, 179]
+  tab.reload()
+  expect counts(tab) == [4249, 0, 179]
+  tab.forward()
+  expect counts(tab) == [0, 0, 4428]
+}
