@@ -1,3 +1,4 @@
+import random
 import test_tabs { BrowserTab, becomes_true, css, wait }
 import ./cushion { random_drawing }
 import ./helpers {
@@ -331,4 +332,54 @@ test "Back to a link shows its own drawing, and not that of another with the sam
   expect counts(tab) == [4249, 0, 179]
   tab.forward()
   expect counts(tab) == [0, 0, 4428]
+}
+
+type Move = load | paste | back | forward | reload | turn_all | swap_colors | copy_for_a_friend
+
+fn backs_in(address: Str) -> Int {
+  link = Link.from_code(address.cut('#').1 else "") else panic("that's a link")
+  link.drawn.count(face => face == :back)
+}
+
+test "wherever the tab goes, it shows what that link holds, or what has been done to it there" {
+  set_time_limit(120s)
+  var rng = random.new(each(1, 2, 3, 4))
+  links = [drawing.smooth(), all_red, random_drawing(6)].map(drawn => {
+    Link { design: Design { message: "T" }, drawn }.code()
+  })
+
+  tab = open_cushion("/#{links[0]}")
+  tab.set_frame_rate(5)
+  var backs = 0, behind = 0, ahead = 0
+  for step in 0..24 {
+    move = Move.all[rng.below(Move.all.size)]
+    match move {
+      :load | :paste => {
+        start = if move == :load { "/?{step}" } else { "{tab.address().cut('#').0}" }
+        address = "{start}#{links[rng.below(3)]}"
+        if address == tab.address() { continue }
+        tab.visit(address)
+        (backs, behind, ahead) = (backs_in(address), behind + 1, 0)
+      }
+      :back => if behind > 0 {
+        tab.back()
+        (backs, behind, ahead) = (backs_in(tab.address()), behind - 1, ahead + 1)
+      }
+      :forward => if ahead > 0 {
+        tab.forward()
+        (backs, behind, ahead) = (backs_in(tab.address()), behind + 1, ahead - 1)
+      }
+      :reload => tab.reload()
+      :turn_all => {
+        tab.click(if backs == 4428 { "Smooth all" } else { "Flip all" })
+        wait(4s)
+        backs = if backs == 4428 { 0 } else { 4428 }
+      }
+      :swap_colors => for _ in 0..2 { tab.click(swap) }
+      :copy_for_a_friend => tab.click(for_a_friend)
+    }
+
+    wait(400ms)
+    expect counts(tab) == [4428 - backs, 0, backs]
+  }
 }
