@@ -7,6 +7,7 @@ import widgets/toasts
 import ./design { Design, Message }
 import ./drawing { Drawing }
 import ./dyes { Colorway }
+import ./keeping { Arrival, Kept }
 import ./link { Link }
 import ./play
 
@@ -14,15 +15,25 @@ fn linked() -> Link { Link.from_code(router.fragment()) else Link {} }
 
 const storage_key = "cushion"
 
-// What was kept is only for a page that has been reloaded or come back to. A link that's opened
-// shows just what it holds.
-fn first_cushion() -> Link {
-  is_return = window.performance.get_entries_by_type("navigation").any(entry => {
-    entry.as<PerformanceNavigationTiming>()?.type is some(:reload | :back_forward)
-  })
+// Tells one entry in the tab's history from the others, or is empty if the browser can't. The
+// address wouldn't do, since it has no drawing once the design has been changed.
+fn current_entry() -> Text {
+  if not window.supports("navigation") { return "" }
+  window.navigation.current_entry?.key else ""
+}
 
-  kept = Link.from_code(Storage.get(:session, storage_key) else "") else return linked()
-  if is_return and kept.design == linked().design { kept } else { linked() }
+fn arrival() -> Arrival {
+  timing = window.performance.get_entries_by_type("navigation").first()
+  match timing?.as<PerformanceNavigationTiming>()?.type {
+    some(:reload) => :reloaded
+    some(:back_forward) => :returned
+    else => :opened
+  }
+}
+
+fn first_cushion() -> Link {
+  kept = Kept.from_code(Storage.get(:session, storage_key) else "") else return linked()
+  kept.cushion_for(linked(), current_entry(), arrival())
 }
 
 pub var chosen = first_cushion().design
@@ -30,12 +41,19 @@ pub var chosen = first_cushion().design
 // The drawing that the cushion came with, or that the frame loop has reported since.
 pub var drawn = first_cushion().drawn
 
-task store {
-  restart on @chosen, @drawn
+// The entry that they belong to.
+var entry = current_entry()
 
-  // If this drawing can't be stored, an older one mustn't come back in its place.
-  if not Storage.set(:session, storage_key, Link { design: @chosen, drawn: @drawn }.code()) {
-    _ = Storage.set(:session, storage_key, none)
+task store {
+  restart on @chosen, @drawn, @entry
+
+  code = Kept { entry: @entry, cushion: Link { design: @chosen, drawn: @drawn } }.code()
+  loop {
+    // If this drawing can't be stored, an older one mustn't come back in its place.
+    if not Storage.set(:session, storage_key, code) { _ = Storage.set(:session, storage_key, none) }
+
+    // Back may wake this page as it was, after another link has stored its own drawing.
+    await Window.wait_for(["pageshow"])
   }
 }
 
@@ -54,6 +72,7 @@ task follow_address {
     opened = linked()
     @chosen = opened.design
     @drawn = opened.drawn
+    @entry = current_entry()
     @links_opened += 1
     play.start_afresh()
   }
