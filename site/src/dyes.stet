@@ -58,15 +58,7 @@ pub fn dye(palette: Palette, stencil: [Color?]) -> List<Colors> {
   spec plain = unlettered(palette)
   claim result.size == count
   claim every i in 0..count { result[i].front == plain[i].front }
-  claim every i in 0..count {
-    match stencil[i] {
-      none => result[i].back == plain[i].back
-      some(ink) => {
-        is_lost = ink.distance_to(plain[i].back) < contrast
-        result[i].back == if is_lost { palette.lettering } else { ink }
-      }
-    }
-  }
+  claim every i in 0..count { result[i].back == (stencil[i] else plain[i].back) }
 
   var dyed = unlettered(palette)
   for index in 0..count {
