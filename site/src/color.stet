@@ -10,12 +10,6 @@ pub fn hex(code: u32) -> Color {
 
 pub fn Color.css(self) -> Text { "rgb({@red} {@green} {@blue})" }
 
-pub fn Color.distance_to(self, other: Color) -> Int {
-  (Int(@red) - other.red).abs()
-    + (Int(@green) - other.green).abs()
-    + (Int(@blue) - other.blue).abs()
-}
-
 // Returns this color for a share of 0, and the other for a share of 1.
 pub fn Color.mixed_with(self, other: Color, share: F64) -> Color {
   Color {

@@ -432,7 +432,7 @@ fn look_alike(one: Cushion, other: Cushion) -> Bool {
 test "no pixel or glint gives a message away, even from raised sequins, until they go over" {
   set_time_limit(120s)
   for palette in every_palette() {
-    // These are letters, an emoji's own color, one that would be lost on the backs, and no ink.
+    // These are letters, an emoji's own color, one that's like the backs', and no ink.
     inks: List<Color?> = [palette.lettering, hex(0x004080), palette.back.from, none]
     var lettered =
       sew(dye(palette, List.filled_by(count, index => inks[index / 9 % 4])), drawing.smooth())

@@ -35,9 +35,6 @@ pub fn Colorway.palette(self, is_swapped: Bool) -> Palette {
 
 pub fn Palette.label(self) -> Text { "{@front.name} and {@back.name}" }
 
-// Two colors that are this far apart are easy to tell from each other.
-const contrast = 130
-
 // How far along its ombres each sequin is, since no two come out of the dye quite alike.
 fn shares() -> List<F64> {
   var rng = random.new(1)
@@ -62,7 +59,7 @@ pub fn dye(palette: Palette, stencil: [Color?]) -> List<Colors> {
 
   var dyed = unlettered(palette)
   for index in 0..count {
-    dyed[index].back = printed(stencil[index], dyed[index].back, palette.lettering)
+    if stencil[index] is some(ink) { dyed[index].back = ink }
   }
 
   dyed
@@ -81,10 +78,4 @@ pub proof fn swap_exchanges_the_colors(colorway: Colorway) {
   claim every i in 0..count {
     swapped[i].front == usual[i].back and swapped[i].back == usual[i].front
   }
-}
-
-// An emoji keeps its own colors, unless they'd be lost against the ground, as a red heart's would.
-fn printed(ink: Color?, ground: Color, lettering: Color) -> Color {
-  color = ink else return ground
-  if color.distance_to(ground) < contrast { lettering } else { color }
 }

@@ -2,6 +2,10 @@ fn stencil_with(index: Int, ink: Color) -> List<Color?> {
   List.filled_by(count, at => if at == index { some(ink) } else { none })
 }
 
+fn distance(a: Color, b: Color) -> Int {
+  (Int(a.red) - b.red).abs() + (Int(a.green) - b.green).abs() + (Int(a.blue) - b.blue).abs()
+}
+
 const blank: List<Color?> = List.filled(count, none)
 const holly = Colorway.holly.palette(false)
 
@@ -16,14 +20,9 @@ test "a message changes only the backs that it covers" {
   expect marked[..2000] == plain[..2000] and marked[2001..] == plain[2001..]
 }
 
-test "a red heart is sewn in the letters' color, so that it shows on red" {
-  expect dye(holly, stencil_with(2000, hex(0xdd2e44)))[2000].back == holly.lettering
-}
-
-test "with the colors swapped, it's a green heart that needs the letters' color" {
-  swapped = Colorway.holly.palette(true)
-  expect dye(swapped, stencil_with(2000, hex(0xdd2e44)))[2000].back == hex(0xdd2e44)
-  expect dye(swapped, stencil_with(2000, hex(0x20b050)))[2000].back == swapped.lettering
+test "a red heart stays red on red, and a green one green on green" {
+  (is_swapped, ink) = each((false, hex(0xdd2e44)), (true, hex(0x20b050)))
+  expect dye(Colorway.holly.palette(is_swapped), stencil_with(2000, ink))[2000].back == ink
 }
 
 test "a swap exchanges each sequin's own two colors" {
@@ -37,8 +36,8 @@ test "a swap exchanges each sequin's own two colors" {
 test "in every colorway, either way round, the two sides and the letters can be told apart" {
   for palette in every_palette() {
     for colors in dye(palette, blank) {
-      expect colors.back.distance_to(colors.front) > 130
-      expect colors.back.distance_to(palette.lettering) > 130
+      expect distance(colors.back, colors.front) > 130
+      expect distance(colors.back, palette.lettering) > 130
     }
   }
 }
@@ -50,8 +49,8 @@ test "each side shades across the cushion, and few sequins match the next one" {
       (palette.front, dyed[0].front, dyed[count - 1].front),
       (palette.back, dyed[0].back, dyed[count - 1].back),
     ] {
-      expect first.distance_to(side.from) < first.distance_to(side.to)
-      expect last.distance_to(side.to) < last.distance_to(side.from)
+      expect distance(first, side.from) < distance(first, side.to)
+      expect distance(last, side.to) < distance(last, side.from)
     }
 
     expect List.filled_by(count - 1, at => dyed[at] == dyed[at + 1]).count(it => it) < count / 10

@@ -1,20 +1,29 @@
-import test_tabs { BrowserTab, wait }
+import test_tabs { BrowserTab, TestColor, css, wait }
 import ./design { Design, Message }
 import ./dyes { Colorway }
 import ./link { Link }
-import ./helpers { Hue, hue_at, open_cushion, sew }
+import ./helpers { hue_at, open_cushion, pixels_per_unit, sew }
 
 with test_tabs
 
-// The hues along a level line, in order, with each stretch of one hue given once.
-fn bands(tab: BrowserTab, from: Int, to: Int, y: F64) -> List<Hue> {
-  var seen = List<Hue>()
-  for x in from..=to {
-    hue = hue_at(tab, F64(x), y)
-    if seen.last() != hue { seen.push(hue) }
+// How many lines of gold or cream there are on the way from one place to another. They're too thin
+// for `hue_at`, which mixes several sequins.
+fn outlines_between(tab: BrowserTab, from: (F64, F64), to: (F64, F64)) -> Int {
+  unit = pixels_per_unit(tab)
+  steps = 2.0 * max((to.0 - from.0).abs(), (to.1 - from.1).abs())
+  var found = 0, since_last = 99
+  for step in 0..=steps.to_int_clamped() {
+    share = F64(step) / steps
+    (x, y) = (from.0 + (to.0 - from.0) * share, from.1 + (to.1 - from.1) * share)
+    TestColor { r, g, b, .. } = tab.color_at(css("#sequins"), x * unit, y * unit)
+    since_last += 1
+    if r > b + 10 and 2 * (g - b) > r - b {
+      if since_last > 4 { found += 1 }
+      since_last = 0
+    }
   }
 
-  seen
+  found
 }
 
 test "a red heart on red backs is red, with a gold outline" {
@@ -23,7 +32,7 @@ test "a red heart on red backs is red, with a gold outline" {
   sew(tab, "❤️")
   tab.click("Flip all")
   wait(2s)
-  expect bands(tab, 12, 55, 42.0) == [:red, :yellow, :red]
+  expect hue_at(tab, 55.0, 42.0) == :red and outlines_between(tab, (12.0, 42.0), (98.0, 42.0)) == 2
 }
 
 // Opens a cushion with every sequin back up.
@@ -45,4 +54,45 @@ test "an emoji has the same pixels on every cushion" {
   }
 
   expect seen.size == 1
+}
+
+test "a blue heart on blue backs has a cream outline, and no cream inside it" {
+  set_time_limit(120s)
+  tab = open_cushion("/#2.midnight-swapped.8J-SmQ.smooth.end")
+  tab.click("Flip all")
+  wait(2s)
+  for y in [36.0, 52.0] {
+    expect hue_at(tab, 55.0, y) == :blue and outlines_between(tab, (12.0, y), (98.0, y)) == 2
+  }
+}
+
+test "emoji that touch, side by side or on two lines, have an outline between them" {
+  set_time_limit(120s)
+  tab = open_cushion()
+  show(tab, Design { message: "🟦🟦🟦🟦 🟦🟦🟦🟦" })
+  expect outlines_between(tab, (5.0, 32.0), (105.0, 32.0)) == 5
+  expect outlines_between(tab, (44.0, 5.0), (44.0, 83.0)) == 3
+}
+
+// These are in the heart of I ❤️ YOU, on its outline, on the I and on the Y.
+const on_i_love_you = [(68.0, 26.0), (48.0, 23.0), (29.5, 24.0), (29.5, 63.0)]
+
+test "I ❤️ YOU has a red heart, an outline and letters on every cushion, and hides them all" {
+  set_time_limit(120s)
+  plain = Design { colorway: each(Colorway.all), is_swapped: each(false, true), message: "" }
+  tab = open_cushion()
+  var backs = List<List<(Int, Int, Int)>>(), fronts = List<List<(Int, Int, Int)>>()
+  for design in [plain, Design { ..plain, message: "I ❤️ YOU" }] {
+    tab.visit("/#{Link { design }.code()}")
+    wait(200ms)
+    fronts.push(on_i_love_you.map(((x, y)) => helpers.shade_at(tab, x, y)))
+    show(tab, design)
+    backs.push(on_i_love_you.map(((x, y)) => helpers.shade_at(tab, x, y)))
+  }
+
+  expect fronts[0] == fronts[1] and hue_at(tab, 68.0, 26.0) == :red
+  for place in 1..4 {
+    (bare, sewn) = (backs[0][place], backs[1][place])
+    expect (sewn.0 - bare.0).abs() + (sewn.1 - bare.1).abs() + (sewn.2 - bare.2).abs() > 5 * 50
+  }
 }

@@ -54,3 +54,19 @@ pub fn neighbors(index: Index) -> List<Index> {
   if row < rows - 2 { found.push(index + 2 * columns) }
   found
 }
+
+// The eight stitches round one are its neighbors, and the two beside it in its row.
+pub fn are_close(a: Stitch, b: Stitch) -> Bool {
+  are_neighbors(a, b) or (a.row == b.row and (Int(a.across) - b.across).abs() == 2)
+}
+
+pub fn close_to(index: Index) -> List<Index> {
+  claim every other in 0..count {
+    result.has(other) == are_close(stitch_at(index), stitch_at(other))
+  }
+
+  var found = neighbors(index)
+  if index % columns > 0 { found.push(index - 1) }
+  if index % columns < columns - 1 { found.push(index + 1) }
+  found
+}
