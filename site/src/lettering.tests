@@ -96,3 +96,10 @@ test "I ❤️ YOU has a red heart, an outline and letters on every cushion, and
     expect (sewn.0 - bare.0).abs() + (sewn.1 - bare.1).abs() + (sewn.2 - bare.2).abs() > 5 * 50
   }
 }
+
+test "a laughing face is yellow, and isn't drawn in the letters' color" {
+  set_time_limit(120s)
+  tab = open_cushion()
+  show(tab, Design { colorway: :midnight, is_swapped: true, message: "😂" })
+  expect [(55.0, 22.0), (55.0, 45.0)].map(((x, y)) => hue_at(tab, x, y)) == [:yellow, :yellow]
+}
