@@ -1,4 +1,6 @@
+import random
 import test_tabs { BrowserTab, TestColor, css, wait }
+import unicode
 import ./design { Design, Message }
 import ./dyes { Colorway }
 import ./link { Link }
@@ -102,4 +104,24 @@ test "a laughing face is yellow, and isn't drawn in the letters' color" {
   tab = open_cushion()
   show(tab, Design { colorway: :midnight, is_swapped: true, message: "😂" })
   expect [(55.0, 22.0), (55.0, 45.0)].map(((x, y)) => hue_at(tab, x, y)) == [:yellow, :yellow]
+}
+
+test "an emoji looks the same whether or not it was typed with the mark that asks for color" {
+  set_time_limit(120s)
+  var rng = random.new(each(1, 2, 3))
+  ranges = unicode.property_ranges("Emoji_Presentation") else panic("that's a property")
+  every_emoji = ranges.chunks(2).list().flat_map(range => {
+    List.filled_by(range[1] - range[0] + 1, step => Char(range[0] + step))
+  })
+
+  tab = open_cushion()
+  for _ in 0..12 {
+    emoji = every_emoji[rng.below(every_emoji.size)]
+    looks = ["{emoji}", "{emoji}\u{fe0f}"].map(message => {
+      show(tab, Design { message })
+      [(55.0, 44.0), (42.0, 56.0)].map(((x, y)) => helpers.shade_at(tab, x, y))
+    })
+
+    expect (emoji, looks[0]) == (emoji, looks[1])
+  }
 }
