@@ -20,6 +20,25 @@ pub fn Layout.stretch(self) -> F64 {
   min(spare, 26.0 / @size).clamp(1.0, 1.4)
 }
 
+// The first and last of each range of characters that are emoji by themselves, as ♥ isn't.
+const emoji_ranges = unicode.property_ranges("Emoji_Presentation") else panic("that's a property")
+
+// A font for letters may have its own plain 😂, which the browser takes unless it's asked for
+// color.
+pub fn with_colored_emoji(message: Str) -> Text {
+  var marked = ""
+  for grapheme in unicode.graphemes(message) {
+    marked.add(grapheme)
+    if grapheme.char_count() == 1 and grapheme.chars.all(is_emoji) { marked.add("\u{fe0f}") }
+  }
+
+  marked
+}
+
+fn is_emoji(character: Char) -> Bool {
+  emoji_ranges.chunks(2).any(range => range[0] <= Int(character) <= range[1])
+}
+
 // `measure` gives the width of some text, in ems.
 pub fn typeset(message: Str, measure: fn(Str) -> F64) -> Layout {
   words = unicode.words(message).flat_map(word => pieces_of(word, measure))
