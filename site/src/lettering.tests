@@ -125,3 +125,31 @@ test "an emoji looks the same whether or not it was typed with the mark that ask
     expect (emoji, looks[0]) == (emoji, looks[1])
   }
 }
+
+// Pixels from across the middle of the cushion, and from the last of two lines.
+fn look_of(tab: BrowserTab, message: Message) -> List<TestColor> {
+  show(tab, Design { message })
+  unit = pixels_per_unit(tab)
+  List.filled_by(40, step => {
+    tab.color_at(css("#sequins"), (15.0 + 2.0 * F64(step)) * unit, [44.0, 60.0][step % 2] * unit)
+  })
+}
+
+// Whether the last line runs from the right. It's compared with copies that have a mark to say so.
+fn ends_leftward(tab: BrowserTab, before: Str, last_line: Str) -> Bool {
+  look = look_of(tab, "{before}{last_line}")
+  rightward = look_of(tab, "{before}\u{202a}{last_line}")
+  leftward = look_of(tab, "{before}\u{202b}{last_line}")
+  expect (look == leftward) != (look == rightward)
+  look == leftward
+}
+
+test "what ends a Hebrew or Arabic message is at the left end of its last line" {
+  set_time_limit(120s)
+  tab = open_cushion()
+  expect ends_leftward(tab, "מזל ", "טוב!")
+  expect ends_leftward(tab, "", "مبروك!")
+  expect ends_leftward(tab, "אני אוהב ", "את Sam")
+  expect not ends_leftward(tab, "Hi ", "שלום!")
+  expect not ends_leftward(tab, "", "2027!")
+}
