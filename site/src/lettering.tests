@@ -153,3 +153,19 @@ test "what ends a Hebrew or Arabic message is at the left end of its last line" 
   expect not ends_leftward(tab, "Hi ", "שלום!")
   expect not ends_leftward(tab, "", "2027!")
 }
+
+// These are in Latin, Greek and Cyrillic, and then in Hebrew, Arabic and N'Ko.
+const from_the_left = ["Sam", "Ζωή", "Ира"]
+const from_the_right = ["שלום", "سلام", "ߒߞߏ"]
+
+test "a message's first letter sets its direction, whatever is before it or on a later line" {
+  set_time_limit(120s)
+  is_leftward = each(false, true)
+  var rng = random.new(each(1, 2))
+  tab = open_cushion()
+  for first in if is_leftward { from_the_right } else { from_the_left } {
+    opening = ["", "7", "٧", "«", "🎁"][rng.below(5)]
+    last = (from_the_left[..] + from_the_right)[rng.below(6)]
+    expect ends_leftward(tab, "{opening}{first} ", "{last}!") == is_leftward
+  }
+}
