@@ -4,7 +4,7 @@ import browser
 import ./color { Color, hex }
 import ./outline
 import ./stitches { Stitch, columns, count, row_spacing, rows, stitch_at }
-import ./typesetting { Layout, line_height, typeset, with_colored_emoji }
+import ./typesetting { Layout, line_height, runs_from_the_right, typeset, with_colored_emoji }
 
 // The stencil has this many pixels to a sequin's radius.
 const scale = 4
@@ -18,6 +18,7 @@ const probe = hex(0xff00ff)
 pub fn stencil(message: Str, ink: Color) -> List<Color?> {
   pen = OffscreenCanvas(width, height).get_context("2d", will_read_frequently: true)
     else panic("a new canvas has a 2D context")
+  pen.direction = if runs_from_the_right(message) { :rtl } else { :ltr }
   pen.font = font(100.0)
   layout = typeset(with_colored_emoji(message), text => pen.measure_text(text).width / 100.0)
 

@@ -22,3 +22,16 @@ test "only an emoji that stands alone is asked for in color" {
   as_they_are = "YOU ♥ © #1 ❤️ 👍🏽 🇨🇦 👨‍👩‍👧‍👦 ☕\u{fe0e}"
   expect with_colored_emoji(as_they_are) == as_they_are
 }
+
+test runs_from_the_right {
+  ""          => false
+  "2027!"     => false
+  "٢٠٢٧؟"     => false
+  "Hi שלום!"  => false
+  "生日 שלום" => false
+  "שלום Sam"  => true
+  "7 مبروك"   => true
+  "ℹ️ שלום"   => true
+  "ﷲ"         => true
+  "𞤀𞤣𞤤𞤢𞤥"     => true
+}
