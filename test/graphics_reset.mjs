@@ -3,7 +3,7 @@
 import { deepEqual } from "node:assert/strict"
 import { createHash } from "node:crypto"
 import { setTimeout as sleep } from "node:timers/promises"
-import { becomes, ring, smooth, withTab } from "./support/chromium.mjs"
+import { becomes, flipped, ring, smooth, withTab } from "./support/chromium.mjs"
 
 const flags = [
   "--enable-gpu", "--use-angle=swiftshader", "--ignore-gpu-blocklist",
@@ -25,12 +25,13 @@ async function pictureAtRest(tab) {
 }
 
 // Returns once the browser says that it can draw again.
-async function reset(tab) {
+async function reset(tab, meanwhile) {
   await tab.run(() => {
     window.isRestored = false
     document.querySelector("#sequins").addEventListener("contextrestored", () => isRestored = true)
   })
   await tab.toBrowser("Browser.crashGpuProcess")
+  await meanwhile?.()
   await becomes(() => tab.run(() => isRestored), true)
 }
 
@@ -46,4 +47,41 @@ await withTab(flags, async tab => {
     await tab.click("Undo")
     await becomes(() => tab.counts(), smooth)
   }
+})
+
+// Whatever is going on at a reset, the whole picture ends as it would have without one.
+await withTab(flags, async tab => {
+  for (const buttons of [[], ["Flip all"], ["Flip all", "blue and gold"]]) {
+    const press = async () => { for (const button of buttons) await tab.click(button) }
+    const open = async () => {
+      await tab.visit("/elsewhere")
+      await tab.visit("/#2.holly.SVQnUyBBIEdJUkw.smooth.end")
+    }
+
+    await open()
+    await press()
+    await becomes(() => tab.counts(), buttons.length ? flipped : smooth)
+    const expected = await pictureAtRest(tab)
+
+    await open()
+    await reset(tab, press)
+    await becomes(() => picture(tab), expected)
+  }
+
+  // A stroke still throws sparks, in the lower right, where nothing glints.
+  const hasSparks = () => tab.run(() => {
+    const canvas = document.querySelector("#sparks"), { width, height } = canvas
+    return canvas.getContext("2d")
+      .getImageData(0.65 * width, 0.8 * height, 0.15 * width, 0.05 * height).data.some(Boolean)
+  })
+
+  await tab.setCalm(false)
+  deepEqual(await hasSparks(), false)
+  await tab.click("Palm")
+  await becomes(async () => {
+    await tab.trace([[85, 60], [85, 84], [85, 60]])
+    await tab.trace([[85, 60], [85, 84]])
+    await sleep(150)
+    return hasSparks()
+  }, true)
 })
