@@ -29,6 +29,9 @@ pub var hands = List<Hand>()
 pub var can_undo = false
 pub var can_redo = false
 
+// Whether the browser has reset its graphics since the last frame, which leaves the canvas blank.
+var is_wiped = false
+
 // What the loop keeps from one frame to the next.
 type Display {
   design: Design,
@@ -52,6 +55,7 @@ spec fn Display.carries_on_from(self, earlier: Display) -> Bool {
 task run {
   await next_draw()
   pen = pen_of("canvas#sequins") else return
+  pen.canvas.on_contextrestored(_ => @is_wiped = true)
   starlight = Starlight(pen_of("canvas#sparks") else return)
   var display = Display {
     design: workshop.chosen,
@@ -89,6 +93,7 @@ task run {
       rustle.play(flips, seconds)
     }
 
+    if @is_wiped { (display.is_painted, @is_wiped) = (false, false) }
     display.paint(pen)
     if play.prefers_calm() {
       starlight.draw(display.glints, [], 0.0)

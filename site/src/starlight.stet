@@ -13,12 +13,18 @@ const star_radius = 48.0
 
 pub data Starlight { pen: CanvasRenderingContext2D, star: OffscreenCanvas }
 
-pub fn Starlight.new(pen: CanvasRenderingContext2D) -> Starlight { Starlight { pen, star: star() } }
+pub fn Starlight.new(pen: CanvasRenderingContext2D) -> Starlight {
+  star = OffscreenCanvas(2.0 * star_radius, 2.0 * star_radius)
+  paint_star(star)
+
+  // A canvas is blank after the browser has reset its graphics.
+  star.on_contextrestored(_ => paint_star(star))
+  Starlight { pen, star }
+}
 
 // A soft glow with four long rays.
-fn star() -> OffscreenCanvas {
-  canvas = OffscreenCanvas(2.0 * star_radius, 2.0 * star_radius)
-  pen = canvas.get_context("2d") else panic("a new canvas has a 2D context")
+fn paint_star(canvas: OffscreenCanvas) {
+  pen = canvas.get_context("2d") else panic("the star's canvas has a 2D context")
   glow = pen.create_radial_gradient(0, 0, 0, 0, 0, star_radius)
   glow.add_color_stop(0, "rgb(255 255 255)")
   glow.add_color_stop(0.25, "rgb(255 246 220 / 0.55)")
@@ -28,8 +34,6 @@ fn star() -> OffscreenCanvas {
     pen.set_transform(width, 0, 0, height, star_radius, star_radius)
     pen.fill_rect(-star_radius, -star_radius, 2.0 * star_radius, 2.0 * star_radius)
   }
-
-  canvas
 }
 
 // The glints twinkle as `seconds` goes by.
