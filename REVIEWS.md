@@ -1,5 +1,8 @@
 # Reviews
 
+The first two bugs of each review have since been fixed, and so have the emoji's colors. The rest is
+among the limits in README.md.
+
 ## 2027-01-09, at 7e542e8
 
 Three bugs were seen, all in the built page in Chromium 156. The ring below is the one in TICKET.md:
