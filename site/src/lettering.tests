@@ -58,6 +58,16 @@ test "an emoji has the same pixels on every cushion" {
   expect seen.size == 1
 }
 
+test "on red backs, Canada's flag is red and white, and a present has a red ribbon" {
+  set_time_limit(120s)
+  tab = open_cushion()
+  show(tab, Design { message: "🇨🇦" })
+  (red, _, blue) = helpers.shade_at(tab, 44.0, 30.0)
+  expect hue_at(tab, 28.0, 44.0) == :red and hue_at(tab, 55.0, 44.0) == :red and 10 * blue > 9 * red
+  show(tab, Design { message: "🎁" })
+  expect hue_at(tab, 37.0, 54.0) == :red and hue_at(tab, 48.0, 54.0) == :yellow
+}
+
 test "a blue heart on blue backs has a cream outline, and no cream inside it" {
   set_time_limit(120s)
   tab = open_cushion("/#2.midnight-swapped.8J-SmQ.smooth.end")

@@ -98,7 +98,8 @@ class Tab {
 
   // Drags through places on the cushion, which is 110 across and 88 down.
   async trace(path) {
-    const box = await this.run(() => document.querySelector("#sequins").getBoundingClientRect().toJSON())
+    const box =
+      await this.run(() => document.querySelector("#sequins").getBoundingClientRect().toJSON())
     const mouse = (type, [x, y]) => this.send("Input.dispatchMouseEvent", {
       type, x: box.x + x * box.width / 110, y: box.y + y * box.width / 110, button: "left",
     })
@@ -123,7 +124,8 @@ class Tab {
   }
 
   setCalm(isCalm) {
-    const features = [{ name: "prefers-reduced-motion", value: isCalm ? "reduce" : "no-preference" }]
+    const value = isCalm ? "reduce" : "no-preference"
+    const features = [{ name: "prefers-reduced-motion", value }]
     return this.send("Emulation.setEmulatedMedia", { features })
   }
 }
