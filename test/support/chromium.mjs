@@ -2,7 +2,8 @@
 import { deepEqual } from "node:assert/strict"
 import { spawn, spawnSync } from "node:child_process"
 import { once } from "node:events"
-import { mkdtempSync, readFileSync, rmSync, writeFileSync } from "node:fs"
+import { mkdtempSync, readFileSync, writeFileSync } from "node:fs"
+import { rm } from "node:fs/promises"
 import { createServer } from "node:http"
 import { tmpdir } from "node:os"
 import { extname, join } from "node:path"
@@ -37,6 +38,9 @@ function serve(request, response) {
 function connect(browser) {
   const waiting = new Map()
   let unread = ""
+
+  // The pipes break when Chromium ends, which `withTab` hears of.
+  for (const pipe of browser.stdio.slice(3)) pipe.on("error", () => {})
   browser.stdio[4].setEncoding("utf8").on("data", text => {
     const replies = (unread + text).split("\0")
     unread = replies.pop()
@@ -144,7 +148,12 @@ export async function withTab(flags, steps) {
   const browser = spawn(program, [
     "--headless", "--no-sandbox", "--disable-dev-shm-usage", "--remote-debugging-pipe",
     "--window-size=1100,900", `--user-data-dir=${profile}`, ...flags,
-  ], { stdio: ["ignore", "ignore", "ignore", "pipe", "pipe"], timeout: 300_000 })
+  ], {
+    stdio: ["ignore", "ignore", "ignore", "pipe", "pipe"],
+    env: { ...process.env, TMPDIR: profile },
+    detached: true,
+    timeout: 300_000,
+  })
 
   const ended = once(browser, "exit")
   const toBrowser = connect(browser)
@@ -159,9 +168,10 @@ export async function withTab(flags, steps) {
   try {
     await Promise.race([takeSteps(), ended.then(() => { throw Error("Chromium has ended.") })])
   } finally {
-    browser.kill()
+    // This ends its whole group, or its helpers would go on writing in the profile.
+    if (browser.exitCode === null && !browser.signalCode) process.kill(-browser.pid, "SIGKILL")
     await ended
     server.close()
-    rmSync(profile, { recursive: true, force: true, maxRetries: 10 })
+    await rm(profile, { recursive: true, force: true, maxRetries: 10 })
   }
 }
