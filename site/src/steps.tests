@@ -117,6 +117,20 @@ test "sixty steps can all be undone and redone" {
   expect after(edit it, List.filled(60, Touch.redo)) == drawn
 }
 
+test "of 1,005 steps, Undo takes back just the last 1,000" {
+  set_time_limit(120s)
+  var it = plain_cushion()
+  for step in 0..1005 {
+    _ = advance(edit it, along(if step % 2 == 0 { :pen } else { :eraser }, [(55.0, 44.0)]), 0.0)
+  }
+
+  expect after(edit it, []) != drawing.smooth()
+  _ = advance(edit it, List.filled(999, Touch.undo), 0.0)
+  expect after(edit it, []) == drawing.smooth() and buttons(edit it) == (true, true)
+  expect after(edit it, [:undo]) == left_by(along(:pen, [(55.0, 44.0)]))
+  expect buttons(edit it) == (false, true)
+}
+
 type Deed = stroke(Tool, u8, u8) | sweep(Face) | show | recolor | undo | redo
 
 // The model looks at the sequins once each step has come to rest, and keeps a list of what it saw.

@@ -383,3 +383,68 @@ test "wherever the tab goes, it shows what that link holds, or what has been don
     expect counts(tab) == [4428 - backs, 0, backs]
   }
 }
+
+const plain_holly = "/#2.holly..smooth.end"
+const just_the_ring: List<Int> = [4249, 0, 179]
+
+// The counts are the same every time that they're looked at, for four seconds.
+fn expect_to_stay(tab: BrowserTab, wanted: [Int]) {
+  for _ in 0..10 {
+    wait(400ms)
+    expect counts(tab) == wanted
+  }
+}
+
+test "a swapped link gets the demonstration only if it has no secret, even after a reload" {
+  set_time_limit(120s)
+  tab = open_cushion("/#2.holly-swapped.SVQnUyBBIEdJUkw.smooth.end", is_calm: false)
+  for is_reloaded in [false, true] {
+    if is_reloaded { tab.reload() }
+    expect_to_stay(tab, untouched)
+    expect tab.is_disabled("Undo")
+  }
+
+  tab.close()
+  plain = open_cushion("/#2.holly-swapped..smooth.end", is_calm: false)
+  wait(4s)
+  expect counts(plain)[2] > 400
+}
+
+test "a message of one space isn't called writing, but can be removed and gets no demonstration" {
+  set_time_limit(120s)
+  tab = open_cushion("/#2.holly.IA.smooth.end", is_calm: false)
+  expect tab.has_text(css("header"), "The backs are plain, ready for drawing.")
+  expect tab.is_enabled("Remove the message")
+  expect_to_stay(tab, untouched)
+}
+
+test "a message that's sewn during another's showing leaves one step back to the drawing" {
+  set_time_limit(120s)
+  tab = open_cushion(plain_holly)
+  draw_ring(tab)
+  sew(tab, "T")
+  wait(1s)
+  sew(tab, "L")
+  wait(6s)
+  expect counts(tab) == untouched
+  tab.click("Undo")
+  wait(1s)
+  expect counts(tab) == just_the_ring and tab.address() == "/#2.holly.TA.smooth.end"
+}
+
+test "a damaged link clears the drawing, and what's drawn there lasts until Back" {
+  set_time_limit(120s)
+  tab = open_cushion(plain_holly)
+  draw_ring(tab)
+  tab.visit("/#2.holly..smoo")
+  wait(200ms)
+  expect tab.is_visible(damaged) and counts(tab) == untouched and tab.is_disabled("Undo")
+
+  draw_ring(tab)
+  tab.reload()
+  wait(300ms)
+  expect counts(tab) == just_the_ring
+  tab.back()
+  wait(300ms)
+  expect counts(tab) == untouched and tab.address() == plain_holly
+}

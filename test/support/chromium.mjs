@@ -25,7 +25,7 @@ export async function becomes(ask, expected, milliseconds = 20_000) {
 
 // Any path that the site hasn't got is an empty page to go away to.
 function serve(request, response) {
-  const path = request.url === "/" ? "/index.html" : request.url
+  const path = request.url.split("?")[0].replace(/\/$/, "/index.html")
   response.setHeader("content-type", extname(path) === ".js" ? "text/javascript" : "text/html")
   try {
     response.end(readFileSync(join(process.env.SITE, path)))
@@ -95,9 +95,29 @@ class Tab {
     await this.move("Page.navigateToHistoryEntry", { entryId: entries[currentIndex + pages].id })
   }
 
-  click(label) {
-    return this.run(label => [...document.querySelectorAll("button")]
-      .find(button => (button.ariaLabel ?? button.textContent) === label).click(), label)
+  click(label) { return this.inOneFrame(label) }
+
+  // Each step is a control to click, or a link to paste if it begins with #.
+  inOneFrame(...steps) {
+    return this.run(async steps => {
+      for (const step of steps) {
+        if (step.startsWith("#")) {
+          location.hash = step
+        } else {
+          [...document.querySelectorAll("button, label")]
+            .find(control => (control.ariaLabel ?? control.textContent) === step).click()
+        }
+
+        // This lets the page hear of the step, but not draw.
+        for (let turn = 0; turn < 100; turn++) await null
+      }
+    }, steps)
+  }
+
+  // Whether Undo and Redo are enabled.
+  buttons() {
+    return this.run(() => ["Undo", "Redo"].map(label => ![...document.querySelectorAll("button")]
+      .find(button => button.textContent === label).disabled))
   }
 
   // Drags through places on the cushion, which is 110 across and 88 down.
