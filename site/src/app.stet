@@ -5,10 +5,11 @@ import widgets/tooltips
 import ./panel
 import ./play
 import ./rustle
+import ./sharing
 import ./stage { Stage }
 import ./workshop
 
-with workshop.Copier = workshop.BrowserCopier {}
+with sharing.Copier = sharing.BrowserCopier {}
 
 const config = site.Config { base: "./", wasm: ["site/src/cushion"] }
 

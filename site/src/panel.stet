@@ -9,6 +9,7 @@ import ./frames
 import ./hand { Tool }
 import ./play
 import ./rustle
+import ./sharing
 import ./workshop
 
 pub view Tools() {
@@ -131,26 +132,26 @@ pub view SwapSwitch() {
 }
 
 pub view CopyLink() {
-  <button on.click={workshop.copy_link()}>
+  <button on.click={sharing.copy_link_for_a_friend()}>
     <Icon name={icons.link}/>"Copy a link for a friend"
   </button>
 }
 
 pub view CopyDrawing() {
-  <button on.click={workshop.copy_link_with_drawing()}>
+  <button on.click={sharing.copy_link_with_drawing()}>
     <Icon name={icons.signature}/>"Copy a link with my drawing"
   </button>
 }
 
 pub view UncopiedLink() {
-  address = workshop.uncopied else return
+  address = sharing.uncopied else return
 
-  <dialog.Dialog aria-label="A link with your drawing" on.close={workshop.put_link_away()}>
+  <dialog.Dialog aria-label="A link with your drawing" on.close={sharing.put_link_away()}>
     <label>
       "This browser wouldn't copy the link, so please copy all of it from here."
       <textarea class="link-text" readonly value={address} on.focus={select_link()}></textarea>
     </label>
-    <footer><button on.click={workshop.put_link_away()}>"Done"</button></footer>
+    <footer><button on.click={sharing.put_link_away()}>"Done"</button></footer>
   </dialog.Dialog>
 }
 

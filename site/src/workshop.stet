@@ -102,44 +102,4 @@ fn change_to(design: Design) {
 }
 
 // The drawing is left out, since it could give a secret away.
-fn update_address() { router.replace("#{Link { design: @chosen }.code()}") }
-
-pub action copy_link() {
-  skip if running
-
-  update_address()
-  if await Clipboard.write(window.location.href) {
-    toasts.show("Copied. The link opens this cushion with its message hidden.", kind: :success)
-  } else {
-    toasts.show("This browser wouldn't copy the link. It's in the address bar.", kind: :warning)
-  }
-}
-
-// A test can't make the browser refuse to copy, but it can provide this port.
-pub port Copier {
-  copy_text(text: Str) within forever -> copied | refused
-}
-
-pub data BrowserCopier {}
-
-pub BrowserCopier is Copier {
-  fn copy_text(self, text: Str) -> Copier.copy_text {
-    if await Clipboard.write(text) { :copied } else { :refused }
-  }
-}
-
-// A link that the browser wouldn't copy, while it's on show to be copied by hand.
-pub var uncopied: Text? = none
-
-pub fn put_link_away() { @uncopied = none }
-
-pub action copy_link_with_drawing() {
-  skip if running
-
-  address = "{window.location.href.cut('#').0}#{Link { design: @chosen, drawn: @drawn }.code()}"
-  if await Copier.copy_text(address) is :copied {
-    toasts.show("Copied. The link opens this cushion with your drawing on it.", kind: :success)
-  } else {
-    @uncopied = address
-  }
-}
+pub fn update_address() { router.replace("#{Link { design: @chosen }.code()}") }

@@ -93,26 +93,6 @@ test "a drawing that came in a link leaves the address when the design changes" 
   expect tab.address() == "/#2.midnight.VA.smooth.end" and counts(tab) == opened
 }
 
-data RefusingCopier {}
-
-RefusingCopier is Copier {
-  fn copy_text(self, _text: Str) -> Copier.copy_text { :refused }
-}
-
-test "a link that the browser won't copy is shown, and stays out of the address"
-    with Copier = RefusingCopier {} {
-  set_time_limit(120s)
-  tab = open_cushion()
-  draw_ring(tab)
-  tab.click(with_drawing)
-  wait(100ms)
-  shown = Link.from_code(tab.value(css("dialog textarea")).cut('#').1 else "")
-  expect shown?.drawn.count(face => face == :back) == counts(tab)[2]
-  expect tab.address() == "/#holly." and tab.is_focused(css("dialog textarea"))
-  tab.click("Done")
-  expect tab.count(css("dialog")) == 0
-}
-
 test "a reload has the whole drawing in its first picture, and no demonstration" {
   set_time_limit(120s)
   tab = open_cushion(is_calm: false)
