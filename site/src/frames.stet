@@ -1,26 +1,21 @@
 // The frame loop, which moves the cushion on and paints it.
 import browser
-import ./cushion { Cushion, Flip, Report, Touch }
-import ./design { Design }
-import ./drawing
-import ./dyes
+import ./cushion { Flip, Report }
 import ./fabric { Tally }
 import ./hand { Hand }
-import ./lettering
 import ./lighting
 import ./painting { Glint, Picture }
 import ./play
 import ./resolution { Resolution }
 import ./rustle
-import ./sequin { Colors }
 import ./sparks { Sparks }
 import ./starlight { Starlight }
 import ./vector { Vector }
-import ./workshop
+import ./workshop { Workpiece }
 
 pub var tally = Tally {
-  fronts: workshop.drawn.count(face => face == :front),
-  backs: workshop.drawn.count(face => face == :back),
+  fronts: workshop.current.drawn.count(face => face == :front),
+  backs: workshop.current.drawn.count(face => face == :back),
 }
 
 // The hands that are pressed on the cushion.
@@ -34,22 +29,12 @@ var is_wiped = false
 
 // What the loop keeps from one frame to the next.
 type Display {
-  design: Design,
-  links_opened: Int,
-  cushion: Cushion,
+  piece: Workpiece,
   lamp: Vector = lighting.usual_lamp,
   resolution: Resolution = Resolution(),
   glints: List<Glint> = [],
   is_moving: Bool = true,
   is_painted: Bool = false,
-}
-  claim every method { @carries_on_from(old self) }
-
-// The cushion on show is only ever exchanged for one of another design, or for a link's.
-spec fn Display.carries_on_from(self, earlier: Display) -> Bool {
-  if @design == earlier.design and @links_opened == earlier.links_opened {
-    @cushion.follows_from(earlier.cushion)
-  }
 }
 
 task run {
@@ -57,31 +42,24 @@ task run {
   pen = pen_of("canvas#sequins") else return
   pen.canvas.on_contextrestored(_ => @is_wiped = true)
   starlight = Starlight(pen_of("canvas#sparks") else return)
-  var display = Display {
-    design: workshop.chosen,
-    links_opened: workshop.links_opened,
-    cushion: cushion.sew(colors_of(workshop.chosen), workshop.drawn),
-  }
-
+  var display = Display { piece: workshop.first_workpiece() }
   var sparks = Sparks()
   var last_frame = await Window.next_frame()
+  workshop.offer_demonstration()
 
-  // The demonstration is a real stroke, so it would give a secret away.
-  is_blank = workshop.drawn == drawing.smooth() and not workshop.chosen.has_secret()
-  if is_blank and workshop.links_opened == 0 { play.demonstrate() }
-  spec var last_shown = display
+  spec var last_shown = display.piece
   loop {
-    // No other proof needs this. It holds the loop itself to the rule that Display's methods keep.
-    invariant display.carries_on_from(last_shown)
+    // No other proof needs this. It holds the loop itself to the rule that a Workpiece keeps.
+    invariant display.piece.carries_on_from(last_shown)
 
-    spec last_shown = display
+    spec last_shown = display.piece
     now = await Window.next_frame()
 
     // A hidden tab gets no frames, so a long gap counts as a short one.
     seconds = (now - last_frame).clamp(0.0, 100.0) / 1000.0
     last_frame = now
 
-    display.change_to(workshop.chosen, workshop.links_opened, play.take_leftovers())
+    if workshop.catch_up(edit display.piece) { display.is_moving = true }
     var flips = List<Flip>()
     if display.advance(seconds) is some(report) {
       @tally = report.tally
@@ -108,26 +86,6 @@ fn pen_of(selector: Str) -> CanvasRenderingContext2D? {
   (try (try document.query_selector(selector)).as<HTMLCanvasElement>()).get_context("2d")
 }
 
-fn colors_of(design: Design) -> List<Colors> {
-  palette = design.palette()
-  dyes.dye(palette, lettering.stencil(design.message, palette.lettering))
-}
-
-fn Display.change_to(edit self, design: Design, links_opened: Int, leftovers: [Touch]) {
-  if design == @design and links_opened == @links_opened and leftovers.is_empty() { return }
-
-  _ = cushion.advance(edit @cushion, leftovers, 0.0)
-  if links_opened != @links_opened {
-    @cushion = cushion.sew(colors_of(design), workshop.drawn)
-  } else if design != @design {
-    @cushion = cushion.sew_again(@cushion, colors_of(design))
-  }
-
-  @design = design
-  @links_opened = links_opened
-  @is_moving = true
-}
-
 // Returns none if the cushion is at rest, and nothing has disturbed it.
 fn Display.advance(edit self, seconds: F64) -> Report? {
   touches = play.take_touches()
@@ -135,7 +93,7 @@ fn Display.advance(edit self, seconds: F64) -> Report? {
   is_disturbed = lamp != @lamp or not touches.is_empty()
   if not is_disturbed and not @is_moving { return none }
 
-  report = cushion.advance(edit @cushion, touches, seconds)
+  report = @piece.advance(touches, seconds)
   @lamp = lamp
   @is_moving = is_disturbed or report.is_moving
   @is_painted = false
@@ -148,7 +106,7 @@ fn Display.paint(edit self, pen: CanvasRenderingContext2D) {
   if @is_painted and width == pen.canvas.width { return }
 
   started = window.performance.now()
-  picture = cushion.picture(@cushion, @lamp, width)
+  picture = cushion.picture(@piece.cushion, @lamp, width)
   show(pen, picture)
   if @is_moving {
     @resolution.record(width, window.performance.now() - started)

@@ -23,9 +23,6 @@ pub live hovering = if @held_ids.is_empty() {
 // The frame loop owns the cushion, so touches wait here for the next frame.
 var touches = List<Touch>()
 
-// These were made before the design last changed, so they're for the cushion that's on its way out.
-var leftovers = List<Touch>()
-
 pub fn prefers_calm() -> Bool { Window.matches_media("(prefers-reduced-motion: reduce)") }
 
 pub fn choose_tool(chosen: Tool) { @tool = chosen }
@@ -85,10 +82,10 @@ pub action show_and_hide() {
   @touches.push(:hide)
 }
 
-// Call this for each new cushion.
-pub fn start_afresh() {
+// Lifts every hand, and takes the touches that are still waiting.
+pub fn end_touches() -> List<Touch> {
   lift_every_hand()
-  @leftovers += take_touches()
+  take_touches()
 }
 
 // No browser gives a pointer this id.
@@ -125,12 +122,6 @@ pub fn point_at(at: Vector?) { @pointer = at }
 pub fn take_touches() -> List<Touch> {
   taken = copy @touches
   if not taken.is_empty() { @touches = [] }
-  taken
-}
-
-pub fn take_leftovers() -> List<Touch> {
-  taken = copy @leftovers
-  if not taken.is_empty() { @leftovers = [] }
   taken
 }
 

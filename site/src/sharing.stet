@@ -1,7 +1,7 @@
 // Copies a link to the cushion that's on show.
 import browser
 import widgets/toasts
-import ./link { Link }
+import ./browsing
 import ./workshop
 
 // A test can't make the browser refuse to copy, but it can provide this port.
@@ -20,7 +20,7 @@ pub BrowserCopier is Copier {
 pub action copy_link_for_a_friend() {
   skip if running
 
-  workshop.update_address()
+  browsing.put_in_address(workshop.chosen)
   if await Copier.copy_text(window.location.href) is :copied {
     toasts.show("Copied. The link opens this cushion with its message hidden.", kind: :success)
   } else {
@@ -31,8 +31,7 @@ pub action copy_link_for_a_friend() {
 pub action copy_link_with_drawing() {
   skip if running
 
-  link = Link { design: workshop.chosen, drawn: workshop.drawn }
-  address = "{window.location.href.cut('#').0}#{link.code()}"
+  address = "{window.location.href.cut('#').0}#{workshop.current.code()}"
   if await Copier.copy_text(address) is :copied {
     toasts.show("Copied. The link opens this cushion with your drawing on it.", kind: :success)
   } else {

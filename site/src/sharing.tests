@@ -1,4 +1,5 @@
 import test_tabs { css, wait }
+import ./link { Link }
 import ./helpers { counts, draw_ring, open_cushion }
 
 with test_tabs

@@ -1,86 +1,53 @@
-// Which cushion is on show. A sequin's colors never change, so a new design means a new cushion.
-// The design is kept in the page's address, where it lasts through a reload and can be sent to a
-// friend. The drawing is kept in the tab's own storage.
-import browser
-import router
+// Which cushion is on show. A sequin's colors never change, so a link or a new design means a new
+// cushion. Either one ends every stroke at once, and the cushion is sewn at the next frame.
 import widgets/toasts
+import ./browsing
+import ./cushion { Cushion, Report, Touch }
 import ./design { Design, Message }
 import ./drawing { Drawing }
 import ./dyes { Colorway }
-import ./keeping { Arrival, Kept }
+import ./lettering
 import ./link { Link }
 import ./play
+import ./sequin { Colors }
 
-fn linked() -> Link { Link.from_code(router.fragment()) else Link {} }
+// The design, and the drawing that came with it or that the frame loop has reported since.
+pub var current = browsing.first_link()
+pub live chosen = @current.design
 
-const storage_key = "cushion"
+// How the next cushion comes by its drawing.
+type Handover =
+  // A link's cushion owes nothing to the one before, even if its design is the same.
+  | afresh
+  // A new design keeps the steps and the drawing. So the old cushion gets the touches that were
+  // still waiting, and the new one lies as they would have left it.
+  | carried_over(last_touches: List<Touch>)
 
-// Tells one entry in the tab's history from the others, or is empty if the browser can't. The
-// address wouldn't do, since it has no drawing once the design has been changed.
-fn current_entry() -> Text {
-  if not window.supports("navigation") { return "" }
-  window.navigation.current_entry?.key else ""
+// This is none unless a new cushion is waiting for the next frame.
+var handover: Handover? = none
+
+pub fn open(link: Link) {
+  @current = link
+  _ = play.end_touches()
+  @handover = :afresh
 }
 
-fn arrival() -> Arrival {
-  timing = window.performance.get_entries_by_type("navigation").first()
-  match timing?.as<PerformanceNavigationTiming>()?.type {
-    some(:reload) => :reloaded
-    some(:back_forward) => :returned
-    else => :opened
+fn change_to(design: Design) {
+  if design == @chosen { return }
+  @current.design = design
+  browsing.put_in_address(design)
+
+  last_touches = play.end_touches()
+  @handover = match @handover {
+    none => :carried_over(last_touches)
+    some(:carried_over(earlier)) => :carried_over(earlier + last_touches)
+    some(:afresh) => :afresh
   }
 }
 
-fn first_cushion() -> Link {
-  kept = Kept.from_code(Storage.get(:session, storage_key) else "") else return linked()
-  kept.cushion_for(linked(), current_entry(), arrival())
-}
+pub fn choose_colors(colorway: Colorway) { change_to(Design { ..@chosen, colorway }) }
 
-pub var chosen = first_cushion().design
-
-// The drawing that the cushion came with, or that the frame loop has reported since.
-pub var drawn = first_cushion().drawn
-
-// The entry that they belong to.
-var entry = current_entry()
-
-task store {
-  restart on @chosen, @drawn, @entry
-
-  code = Kept { entry: @entry, cushion: Link { design: @chosen, drawn: @drawn } }.code()
-  loop {
-    // If this drawing can't be stored, an older one mustn't come back in its place.
-    if not Storage.set(:session, storage_key, code) { _ = Storage.set(:session, storage_key, none) }
-
-    // Back may wake this page as it was, after another link has stored its own drawing.
-    await Window.wait_for(["pageshow"])
-  }
-}
-
-// A link gives a cushion that owes nothing to the one before, even if its design is the same.
-pub var links_opened = 0
-
-// A link that's pasted into the address bar is opened without loading the page again, and so are
-// those that Back and Forward go to. The address may be the one that the page had already.
-task follow_address {
-  loop {
-    if Link.from_code(router.fragment()) is none and not router.fragment().is_empty() {
-      toasts.show("That link is damaged, so this is a fresh cushion.", kind: :warning)
-    }
-
-    await Window.wait_for(["popstate"])
-    opened = linked()
-    @chosen = opened.design
-    @drawn = opened.drawn
-    @entry = current_entry()
-    @links_opened += 1
-    play.start_afresh()
-  }
-}
-
-pub fn keep(latest: Drawing) {
-  if latest != @drawn { @drawn = latest }
-}
+pub fn set_swapped(is_swapped: Bool) { change_to(Design { ..@chosen, is_swapped }) }
 
 pub fn hide(message: Message) {
   change_to(Design { ..@chosen, message })
@@ -90,16 +57,75 @@ pub fn hide(message: Message) {
 
 pub fn remove_message() { change_to(Design { ..@chosen, message: "" }) }
 
-pub fn choose_colors(colorway: Colorway) { change_to(Design { ..@chosen, colorway }) }
-
-pub fn set_swapped(is_swapped: Bool) { change_to(Design { ..@chosen, is_swapped }) }
-
-fn change_to(design: Design) {
-  if design == @chosen { return }
-  @chosen = design
-  update_address()
-  play.start_afresh()
+pub fn keep(latest: Drawing) {
+  if latest != @current.drawn { @current.drawn = latest }
 }
 
-// The drawing is left out, since it could give a secret away.
-pub fn update_address() { router.replace("#{Link { design: @chosen }.code()}") }
+// Call this at the first frame. The demonstration is a real stroke, so it would spoil a drawing or
+// give a secret away. It's only for the link that the page was loaded with.
+pub fn offer_demonstration() {
+  if @current.drawn == drawing.smooth() and not @chosen.has_secret() and @handover != :afresh {
+    play.demonstrate()
+  }
+}
+
+// The cushion on show, which the frame loop holds, and the design that it was sewn from.
+pub type Workpiece { design: Design, pub readonly cushion: Cushion, links_opened: ProofOnly<Count> }
+  claim every method { @carries_on_from(old self) }
+
+// Only proofs count the links, to tell a link's cushion from the one before.
+spec data Count { value: Int }
+
+// The cushion on show is only ever exchanged for one of another design, or for a link's.
+pub spec fn Workpiece.carries_on_from(self, earlier: Workpiece) -> Bool {
+  if @design == earlier.design and @links_opened == earlier.links_opened {
+    @cushion.follows_from(earlier.cushion)
+  }
+}
+
+pub fn first_workpiece() -> Workpiece {
+  Workpiece {
+    design: @chosen,
+    cushion: cushion.sew(colors_of(@chosen), @current.drawn),
+    links_opened: proof_only(Count { value: 0 }),
+  }
+}
+
+// Sews the cushion that's waiting, if there is one. Returns whether that may have changed anything.
+pub fn catch_up(edit piece: Workpiece) -> Bool {
+  waiting = @handover else return false
+  @handover = none
+  piece.hand_over(waiting, @current)
+}
+
+fn Workpiece.hand_over(edit self, handover: Handover, next: Link) -> Bool {
+  claim if handover is not :afresh { @links_opened == old @links_opened }
+
+  match handover {
+    :afresh => {
+      @cushion = cushion.sew(colors_of(next.design), next.drawn)
+      @links_opened = proof_only(Count { value: @links_opened.value + 1 })
+    }
+    :carried_over(last_touches) => {
+      // Two swaps before one frame leave the design as it was, and so the cushion too.
+      is_new = next.design != @design
+      if not is_new and last_touches.is_empty() { return false }
+      _ = @advance(last_touches, 0.0)
+      if is_new {
+        @cushion = cushion.sew_again(@cushion, colors_of(next.design))
+      }
+    }
+  }
+
+  @design = next.design
+  true
+}
+
+pub fn Workpiece.advance(edit self, touches: [Touch], seconds: F64) -> Report {
+  cushion.advance(edit @cushion, touches, seconds)
+}
+
+fn colors_of(design: Design) -> List<Colors> {
+  palette = design.palette()
+  dyes.dye(palette, lettering.stencil(design.message, palette.lettering))
+}

@@ -1,6 +1,7 @@
 import random
 import test_tabs { BrowserTab, becomes_true, css, wait }
 import ./cushion { random_drawing }
+import ./drawing { Drawing }
 import ./helpers {
   Hue, count_names, counts, draw_ring, hue_at, open_cushion, ring_and_ground, sew, stroke, swap,
 }
