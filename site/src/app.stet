@@ -42,7 +42,7 @@ view Page() {
         <h1>"A Cushion of " <em>"Flip Sequins"</em></h1>
         <p>
           "Stroke up to flip them over, and down to smooth them back. "
-          if workshop.chosen.has_writing() {
+          if workshop.chosen.message_kind().has_writing {
             "There's something written underneath."
           } else {
             "The backs are plain, ready for drawing."
@@ -53,7 +53,7 @@ view Page() {
       <div class="panel">
         <panel.Tools/>
         <panel.Steps/>
-        <panel.Sweeps/>
+        <panel.Waves/>
         <panel.Counts/>
         <panel.MessageForm/>
         <div><panel.Colorways/><panel.SwapSwitch/></div>

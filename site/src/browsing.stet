@@ -13,7 +13,7 @@ const storage_key = "cushion"
 // What the page opens with, which is the tab's own work if the person has come back to it.
 pub fn first_link() -> Link {
   kept = Kept.from_code(Storage.get(:session, storage_key) else "") else return linked()
-  kept.cushion_for(linked(), current_entry(), arrival())
+  kept.link_for(linked(), current_entry(), arrival())
 }
 
 fn linked() -> Link { Link.from_code(router.fragment()) else Link {} }
@@ -40,7 +40,7 @@ var entry = current_entry()
 task store {
   restart on workshop.current, @entry
 
-  code = Kept { entry: @entry, cushion: workshop.current }.code()
+  code = Kept { entry: @entry, link: workshop.current }.code()
   loop {
     // If this drawing can't be stored, an older one mustn't come back in its place.
     if not Storage.set(:session, storage_key, code) { _ = Storage.set(:session, storage_key, none) }

@@ -12,7 +12,7 @@ import ./sequin { Colors, Face }
 import ./steps { Steps }
 import ./stitches { Index, count }
 import ./stuffing { Stuffing }
-import ./sweep { Sweep, sweep_push }
+import ./wave { Wave, wave_push }
 import ./vector { Vector }
 
 pub unique type Cushion {
@@ -22,7 +22,7 @@ pub unique type Cushion {
   seats: List<Seat>,
   quirks: List<Quirk>,
   hands: Map<Int, Hand> = Map(),
-  sweep: Sweep? = none,
+  wave: Wave? = none,
   // Whether the backs are on show, and a wave is still to come and hide them.
   is_showing: Bool = false,
   // The drawing that the last frame reported.
@@ -36,7 +36,7 @@ pub unique type Cushion {
   claim every method { @fabric.sequins == old @fabric.sequins }
 
 // What the latest step is, until it's over.
-type Activity = stroke | sweep | showing
+type Activity = stroke | wave | showing
 
 // Whether this is the same cushion as `earlier`, and its sequins have only moved by the rules. A
 // sequin is drawn at its seat, so keeping its stitch means keeping that too.
@@ -49,10 +49,10 @@ pub type Touch =
   | press(id: Int, tool: Tool, at: Vector)
   | drag(id: Int, to: Vector)
   | release(id: Int)
-  | sweep(toward: Face)
+  | wave(toward: Face)
   // These two waves give the person a look at a message.
-  | show
-  | hide
+  | start_showing
+  | end_showing
   | undo
   | redo
 
@@ -126,7 +126,7 @@ export fn advance(edit cushion: Cushion, touches: [Touch], seconds: F64) -> Repo
   cushion.spare_ticks += seconds * ticks_per_second
   var stir = Stir { is_moving: cushion.spare_ticks < 1.0 }
   while cushion.spare_ticks >= 1.0 {
-    cushion.advance_sweep()
+    cushion.advance_wave()
     cushion.motion.tick(edit cushion.fabric, edit stir)
     cushion.spare_ticks -= 1.0
   }
@@ -140,7 +140,7 @@ export fn advance(edit cushion: Cushion, touches: [Touch], seconds: F64) -> Repo
 
   is_springing = cushion.stuffing.advance(cushion.seats, hands, seconds)
   Report {
-    is_moving: stir.is_moving or is_springing or cushion.sweep is not none,
+    is_moving: stir.is_moving or is_springing or cushion.wave is not none,
     tally: cushion.fabric.tally(),
     hands,
     flips: stir.flipped.map(index => cushion.flip_of(index)),
@@ -154,13 +154,13 @@ export fn advance(edit cushion: Cushion, touches: [Touch], seconds: F64) -> Repo
 fn Cushion.fate_of(self, index: Index) -> Face? {
   if @motion.aim_of(index) is some(aim) { return aim }
   if @is_showing { return :front }
-  sweep = try @sweep
-  if sweep.has_passed(@seats[index].position.flat()) { none } else { sweep.toward }
+  wave = try @wave
+  if wave.has_passed(@seats[index].position.flat()) { none } else { wave.toward }
 }
 
 // Whether a stroke has left any sequin with a push that may or may not get it over.
 fn Cushion.is_in_doubt(self) -> Bool {
-  if @sweep is some(sweep) and sweep.may_miss_some() { return true }
+  if @wave is some(wave) and wave.may_miss_some() { return true }
   for index, each in @fabric.sequins {
     if @motion.is_pushed_from(index, each.face) and @fate_of(index) is none { return true }
   }
@@ -175,7 +175,7 @@ fn Cushion.heading(self) -> Drawing {
 
 // Whether nothing is turning any sequin away from the side that it shows.
 spec fn Cushion.is_idle(self) -> Bool {
-  @sweep is none and not @is_showing and every i, each in @fabric.sequins {
+  @wave is none and not @is_showing and every i, each in @fabric.sequins {
     not @motion.is_pushed_from(i, each.face) and @motion.aim_of(i) != each.face.opposite()
   }
 }
@@ -199,7 +199,7 @@ fn Cushion.outcome(self) -> Drawing {
     stuffing: @stuffing,
     seats: @seats,
     quirks: @quirks,
-    sweep: @sweep,
+    wave: @wave,
     is_showing: @is_showing,
     drawn: @drawn,
   }
@@ -216,7 +216,7 @@ fn Cushion.outcome(self) -> Drawing {
     invariant later.is_showing == @is_showing
     invariant every i in 0..count { later.motion.aim_of(i) == @motion.aim_of(i) }
 
-    later.advance_sweep()
+    later.advance_wave()
     later.motion.tick(edit later.fabric, edit stir)
   }
 
@@ -224,19 +224,19 @@ fn Cushion.outcome(self) -> Drawing {
 }
 
 // A wave leaves alone what has been drawn since it began.
-fn Cushion.advance_sweep(edit self) {
+fn Cushion.advance_wave(edit self) {
   claim @is_showing == old @is_showing
   claim every i in 0..count { @motion.aim_of(i) == old @motion.aim_of(i) }
 
-  sweep = @sweep else return
+  wave = @wave else return
   for index, seat in @seats {
-    if sweep.covers(seat.position.flat()) and @motion.aim_of(index) is none {
-      @motion.push(index, sweep.toward, sweep_push)
+    if wave.covers(seat.position.flat()) and @motion.aim_of(index) is none {
+      @motion.push(index, wave.toward, wave_push)
     }
   }
 
-  @sweep = sweep.advanced(1.0 / ticks_per_second)
-  if @sweep is none and not @is_showing and @under_way != :stroke { @under_way = none }
+  @wave = wave.advanced(1.0 / ticks_per_second)
+  if @wave is none and not @is_showing and @under_way != :stroke { @under_way = none }
 }
 
 fn Cushion.flip_of(self, index: Index) -> Flip {
@@ -261,9 +261,9 @@ fn Cushion.feel(edit self, touch: Touch) {
       _ = @hands.swap_remove(id)
       if @hands.is_empty() and @under_way == :stroke { @under_way = none }
     }
-    :sweep(toward) => @start_wave(toward, :sweep)
-    :show => @start_wave(:back, :showing)
-    :hide => if replace(edit @is_showing, false) { @sweep = Sweep { toward: :front } }
+    :wave(toward) => @start_wave(toward, :wave)
+    :start_showing => @start_wave(:back, :showing)
+    :end_showing => if replace(edit @is_showing, false) { @wave = Wave { toward: :front } }
     :undo => @undo()
     :redo => if @steps.redo(@outcome()) is some(drawn) { @swing_to(drawn) }
   }
@@ -294,7 +294,7 @@ fn Cushion.swing_to(edit self, drawn: Drawing) {
   claim every i in 0..count { @motion.aim_of(i) == drawn[i] }
 
   @hands.clear()
-  @sweep = none
+  @wave = none
   @is_showing = false
   @under_way = none
   for index, face in drawn { @motion.aim(index, face) }
@@ -303,7 +303,7 @@ fn Cushion.swing_to(edit self, drawn: Drawing) {
 fn Cushion.start_wave(edit self, toward: Face, activity: Activity) {
   @begin(activity)
   @motion.forget_aims()
-  @sweep = Sweep { toward }
+  @wave = Wave { toward }
   @is_showing = activity == :showing
 }
 
@@ -321,7 +321,7 @@ fn Cushion.dragged(edit self, take hand: Hand, to: Vector) -> Hand {
     return Hand { ..hand, at: to }
   }
 
-  if edit @sweep is some(sweep) { sweep.disturbed_at = sweep.traveled }
+  if edit @wave is some(wave) { wave.disturbed_at = wave.traveled }
   steps = (to - hand.at).length().ceil().to_int_clamped(1, 300)
   step = (to - hand.at) / F64(steps)
   beneath = if hand.toward is some(toward) { toward.opposite() } else { @face_near(hand.at) }

@@ -95,7 +95,7 @@ test "the sequins swing just as fast at any frame rate, even when frames are sho
   set_time_limit(120s)
   after_a_while = [16, 128, 512].map(rate => {
     var cushion = plain_cushion()
-    _ = advance(edit cushion, [:sweep(:back)], 0.0)
+    _ = advance(edit cushion, [:wave(:back)], 0.0)
     for _ in 0..rate / 4 { expect advance(edit cushion, [], 1.0 / F64(rate)).is_moving }
     copy cushion.fabric.sequins
   })
@@ -118,7 +118,7 @@ test "a sideways stroke flips green to red, and then red to green" {
   expect stroke(edit cushion, :finger, (31.0, 44.0), (80.0, 44.0)).backs < flipped / 10
 }
 
-type Step = press(Bool, Tool, u8, u8) | drag(Bool, u8, u8) | release(Bool) | sweep(Face) | wait
+type Step = press(Bool, Tool, u8, u8) | drag(Bool, u8, u8) | release(Bool) | wave(Face) | wait
 
 fn on_scene(x: u8, y: u8) -> Vector { Vector { x: F64(x) / 2.0, y: F64(y) / 2.5 } }
 
@@ -127,12 +127,12 @@ fn Step.touches(self) -> List<Touch> {
     :press(id, tool, x, y) => [:press(Int(id), tool, on_scene(x, y))]
     :drag(id, x, y) => [:drag(Int(id), on_scene(x, y))]
     :release(id) => [:release(Int(id))]
-    :sweep(toward) => [:sweep(toward)]
+    :wave(toward) => [:wave(toward)]
     :wait => []
   }
 }
 
-test "whatever two hands do at once, it settles, and a sweep turns every sequin" (
+test "whatever two hands do at once, it settles, and a wave turns every sequin" (
   steps: [Step; 12],
   last: Face,
 ) {
@@ -142,12 +142,12 @@ test "whatever two hands do at once, it settles, and a sweep turns every sequin"
 
   expect advance(edit cushion, [:release(0), :release(1)], 0.0).hands.is_empty()
   _ = settle(edit cushion)
-  _ = advance(edit cushion, [:sweep(last)], 0.0)
+  _ = advance(edit cushion, [:wave(last)], 0.0)
   expect settle(edit cushion)
     == if last == :front { Tally { fronts: count } } else { Tally { backs: count } }
 }
 
-test "a sweep turns every sequin even if others are still swinging, and hands rest on them" (
+test "a wave turns every sequin even if others are still swinging, and hands rest on them" (
   steps: [Step; 8],
   last: Face,
 ) {
@@ -160,7 +160,7 @@ test "a sweep turns every sequin even if others are still swinging, and hands re
   )
   for step in steps { _ = advance(edit cushion, step.touches(), 0.05) }
 
-  _ = advance(edit cushion, [:sweep(last)], 2.0)
+  _ = advance(edit cushion, [:wave(last)], 2.0)
   _ = advance(edit cushion, [:release(0), :release(1)], 0.0)
   _ = settle(edit cushion)
   expect cushion.fabric.sequins.all(each => each.face == last and each.lift == 0)
@@ -193,8 +193,8 @@ test "tick by tick, under hands and waves at once, each sequin swings and report
   (left, right) = (on_scene(60, 110), on_scene(160, 110))
   turns: List<List<Touch>> = [
     [:press(0, :palm, left), :drag(0, on_scene(80, 10)), :press(1, :comb, right)],
-    [:sweep(:back), :drag(1, on_scene(100, 20))],
-    [:sweep(:front), :drag(0, left), :release(1)],
+    [:wave(:back), :drag(1, on_scene(100, 20))],
+    [:wave(:front), :drag(0, left), :release(1)],
     [:drag(0, right), :release(0)],
     along(:pen, ring()) + along(:eraser, [(55.0, 10.0), (55.0, 80.0)]),
     [:undo, :undo, :undo],
@@ -311,7 +311,7 @@ test "the pen is about as wide as a tooth's track, and the eraser just covers a 
   expect settle(edit cushion) == Tally { fronts: count }
 
   // The track is 9.2 by 50 with round ends, and there's a sequin to every 2.2 square units.
-  perform(edit cushion, [:sweep(:back)])
+  perform(edit cushion, [:wave(:back)])
   _ = settle(edit cushion)
   perform(edit cushion, along(:eraser, path))
   expect 230 < settle(edit cushion).fronts < 250
@@ -335,8 +335,8 @@ test "the pen and the eraser lay flat all that they touch, even if it's swinging
 
 test "a wave leaves a line that's drawn ahead of it, and the next wave doesn't" {
   line = along(:pen, [(20.0, 70.0), (90.0, 70.0)])
-  expect left_by([:sweep(:front)] + line) == left_by(line)
-  expect left_by(line + [:sweep(:front)]) == left_by([])
+  expect left_by([:wave(:front)] + line) == left_by(line)
+  expect left_by(line + [:wave(:front)]) == left_by([])
 }
 
 test "a finger smooths a pen's line as it would its own" {
@@ -376,7 +376,7 @@ test "every sequin is painted at its own stitch in its own color, on either side
     drawing.smooth(),
   )
   for face in Face.all {
-    _ = advance(edit cushion, [:sweep(face)], 0.0)
+    _ = advance(edit cushion, [:wave(face)], 0.0)
     _ = settle(edit cushion)
 
     // This lamp is too far off to whiten any of them.
@@ -540,22 +540,22 @@ test "a showing is never a part of the drawing, and leaves only what a pen drew 
   line = each(List<Touch>(), along(:pen, [(20.0, 70.0), (90.0, 70.0)]))
   wanted = left_by(line)
   var cushion = sew(List.filled(count, green_and_red), random_drawing(1))
-  expect advance(edit cushion, [:show], 0.0).drawn == drawing.smooth()
+  expect advance(edit cushion, [:start_showing], 0.0).drawn == drawing.smooth()
   perform(edit cushion, line)
   for _ in 0..20 { expect advance(edit cushion, [], 0.1).drawn == wanted }
   expect settle(edit cushion) == Tally { backs: count }
 
-  _ = advance(edit cushion, [:hide], 0.0)
+  _ = advance(edit cushion, [:end_showing], 0.0)
   for _ in 0..20 { expect advance(edit cushion, [], 0.1).drawn == wanted }
   expect sides(cushion) == wanted
 }
 
-expect left_by([:show, :sweep(:back), :hide]).all(face => face == :back)
+expect left_by([:start_showing, :wave(:back), :end_showing]).all(face => face == :back)
 
 test "the drawing is known even if a comb has been holding sequins back from a wave" {
   set_time_limit(120s)
   var cushion = plain_cushion()
-  _ = advance(edit cushion, [:sweep(:back)], 0.0)
+  _ = advance(edit cushion, [:wave(:back)], 0.0)
   for _ in 0..each(35..50) {
     _ = advance(edit cushion, along(:comb, [(55.0, 42.0), (55.0, 46.0)]), 1.0 / 60.0)
   }

@@ -17,10 +17,21 @@ pub data Design {
 
 pub fn Design.palette(self) -> Palette { @colorway.palette(@is_swapped) }
 
-pub fn Design.has_writing(self) -> Bool { not unicode.trim(@message).is_empty() }
+// The page asks three things about a message, and they have different answers. The greeting can be
+// read, but is nobody's secret. One that's all spaces can only come in a link. It has nothing to
+// read, but is still the sender's own.
+pub table MessageKind | can_be_removed: Bool | has_writing: Bool | is_secret: Bool {
+  absent              | false                | false             | false
+  greeting            | true                 | true              | false
+  spaces              | true                 | false             | true
+  own                 | true                 | true              | true
+}
 
-// Whether somebody has hidden a message of their own in it.
-pub fn Design.has_secret(self) -> Bool { @message != greeting and not @message.is_empty() }
+pub fn Design.message_kind(self) -> MessageKind {
+  if @message.is_empty() { return :absent }
+  if @message == greeting { return :greeting }
+  if unicode.trim(@message).is_empty() { :spaces } else { :own }
+}
 
 // This follows the colorway's name. Links from before there was a swap don't have it.
 const swap_mark = "-swapped"

@@ -19,5 +19,15 @@ test "so is one whose swap is damaged" {
   }
 }
 
-expect Design {}.has_writing() and Design { message: "T" }.has_writing()
-expect not Design { message: "" }.has_writing() and not Design { message: " " }.has_writing()
+// Whether a message can be removed, has writing and is a secret.
+fn answers_for(message: Message) -> (Bool, Bool, Bool) {
+  kind = Design { message }.message_kind()
+  (kind.can_be_removed, kind.has_writing, kind.is_secret)
+}
+
+test answers_for {
+  ""            => (false, false, false)
+  " "           => (true, false, true)
+  "HELLO YOU ♥" => (true, true, false)
+  "T"           => (true, true, true)
+}

@@ -1,10 +1,10 @@
 import ./cushion { random_drawing }
 
-test "a cushion with no entry, as an earlier version kept it, lasts through a reload alone" {
+test "a drawing with no entry, as an earlier version kept it, lasts through a reload alone" {
   drawn_on = Link { drawn: random_drawing(6) }
-  for code in [drawn_on.code(), Kept { entry: "", cushion: drawn_on }.code()] {
+  for code in [drawn_on.code(), Kept { entry: "", link: drawn_on }.code()] {
     kept = Kept.from_code(code) else panic("that was kept")
-    expect Arrival.all.map(arrival => kept.cushion_for(Link {}, each("", "here"), arrival))
+    expect Arrival.all.map(arrival => kept.link_for(Link {}, each("", "here"), arrival))
       == [Link {}, drawn_on, Link {}]
   }
 }

@@ -29,11 +29,12 @@ pub fn outlined(colors: [Color?], emoji: [Int?], ink: Color) -> List<Color?> {
 }
 
 fn is_outline(emoji: [Int?], index: Index) -> Bool {
-  close_to(index).any(other => lies_over(emoji[other], emoji[index]))
+  close_to(index).any(other => puts_outline_on(emoji[other], emoji[index]))
 }
 
-table lies_over(one: Int?, other: Int?) -> Bool {
-  none      | _         => false
-  _         | none      => true
-  some(top) | some(low) => top > low
+// Whether the emoji at one stitch, if any, has its outline on a stitch that's close to it.
+table puts_outline_on(one: Int?, other: Int?) -> Bool {
+  none         | _                  => false
+  _            | none               => true
+  some(number) | some(other_number) => number > other_number
 }

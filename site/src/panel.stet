@@ -40,10 +40,12 @@ pub view Steps() {
   </div>
 }
 
-pub view Sweeps() {
+pub view Waves() {
   <div class="pair">
-    <button on.click={play.sweep(:back)}><Icon name={icons.chevrons_up}/>"Flip all"</button>
-    <button on.click={play.sweep(:front)}><Icon name={icons.chevrons_down}/>"Smooth all"</button>
+    <button on.click={play.send_wave(:back)}><Icon name={icons.chevrons_up}/>"Flip all"</button>
+    <button on.click={play.send_wave(:front)}>
+      <Icon name={icons.chevrons_down}/>"Smooth all"
+    </button>
   </div>
 }
 
@@ -68,14 +70,14 @@ pub view MessageForm() {
 
   // The field would give the message away, and so would its Undo and Redo if it were only emptied.
   // So a new one takes its place.
-  fn hide() {
-    workshop.hide(@message else return)
+  fn submit() {
+    workshop.sew_message(@message else return)
     @draft = ""
     @messages_sewn += 1
     if document.active_element?.id == "message" { Window.focus("message") }
   }
 
-  <form class="message" on.submit={hide()}>
+  <form class="message" on.submit={submit()}>
     <label for="message">"Hide a message on the backs"</label>
     <input
       id="message"
@@ -94,7 +96,7 @@ pub view MessageForm() {
     <button
       type="button"
       class="remove"
-      disabled={workshop.chosen.message.is_empty()}
+      disabled={not workshop.chosen.message_kind().can_be_removed}
       on.click={workshop.remove_message()}
     >
       <Icon name={icons.scissors}/>"Remove the message"

@@ -49,9 +49,9 @@ fn release_all() {
   for id in copy @held_ids { release(id) }
 }
 
-pub fn sweep(toward: Face) {
+pub fn send_wave(toward: Face) {
   stop_demonstrating()
-  @touches.push(:sweep(toward))
+  @touches.push(:wave(toward))
 }
 
 pub fn undo() {
@@ -72,14 +72,14 @@ fn lift_every_hand() {
   release_all()
 }
 
-// Gives the person a look at the backs. The cushion ignores `:hide` if the showing has been ended.
-pub action show_and_hide() {
+// A message's showing. The cushion ignores its end if something else has ended it already.
+pub action show_message() {
   restart if running
 
   stop_demonstrating()
-  @touches.push(:show)
+  @touches.push(:start_showing)
   await sleep(2.6s)
-  @touches.push(:hide)
+  @touches.push(:end_showing)
 }
 
 // Lifts every hand, and takes the touches that are still waiting.
@@ -106,7 +106,7 @@ pub action demonstrate() {
   @touches.push(:release(ghost))
 }
 
-// A wave that climbs from the lower left to the upper right, as `share` runs from 0 to 1.
+// An S that climbs from the lower left to the upper right, as `share` runs from 0 to 1.
 fn flourish(share: F64) -> Vector {
   Vector { x: 24.0 + 62.0 * share + 19.0 * (tau * share).sin(), y: 72.0 - 56.0 * share }
 }

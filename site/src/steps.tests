@@ -47,7 +47,7 @@ test "three lines that were each begun while the last was swinging come and go o
 
 test "Flip all is taken back by swinging, at any stage of its wave, and is redone whole" {
   var it = with_ring()
-  _ = advance(edit it, [:sweep(:back)], each(0.3, 0.65, 3.0))
+  _ = advance(edit it, [:wave(:back)], each(0.3, 0.65, 3.0))
   expect advance(edit it, [:undo], 0.1).tally.on_edge > 0 and sides(it) != just_the_ring()
   expect after(edit it, []) == just_the_ring()
   expect after(edit it, [:redo]).all(face => face == :back)
@@ -56,7 +56,7 @@ test "Flip all is taken back by swinging, at any stage of its wave, and is redon
 test "a step that changes no side can't be undone, and doesn't clear Redo" {
   var it = with_ring()
   perform(edit it, [:undo])
-  idle: List<List<Touch>> = [[:sweep(:front)], line(30.0, :eraser), along(:palm, [(55.0, 44.0)])]
+  idle: List<List<Touch>> = [[:wave(:front)], line(30.0, :eraser), along(:palm, [(55.0, 44.0)])]
   for touches in idle {
     perform(edit it, touches)
     expect buttons(edit it) == (false, true)
@@ -76,16 +76,16 @@ test "a stroke lasts from the first finger down to the last one up, unless Undo 
 
 test "a stroke that goes on after Smooth all is a step of its own" {
   var it = with_ring()
-  perform(edit it, [:press(1, :pen, Vector { x: 60.0, y: 44.0 }), :sweep(:front)])
+  perform(edit it, [:press(1, :pen, Vector { x: 60.0, y: 44.0 }), :wave(:front)])
   expect after(edit it, [:drag(1, Vector { x: 90.0, y: 44.0 }), :undo]) == drawing.smooth()
   expect after(edit it, [:undo, :undo]) == just_the_ring()
 }
 
 test "a showing is taken back at any stage, and Redo doesn't show the message again" {
   var it = with_ring()
-  _ = advance(edit it, [:show], each(0.5, 2.6))
-  if each(false, true) { _ = advance(edit it, [:hide], each(0.5, 2.6)) }
-  expect after(edit it, [:undo, :hide]) == just_the_ring()
+  _ = advance(edit it, [:start_showing], each(0.5, 2.6))
+  if each(false, true) { _ = advance(edit it, [:end_showing], each(0.5, 2.6)) }
+  expect after(edit it, [:undo, :end_showing]) == just_the_ring()
 
   var report = advance(edit it, [:redo], 0.0)
   while report.is_moving {
@@ -98,8 +98,8 @@ test "a showing is taken back at any stage, and Redo doesn't show the message ag
 
 test "a showing on a smooth cushion can be cut short, but once it's over it isn't a step" {
   var it = with_ring()
-  _ = after(edit it, [:sweep(:front), :show])
-  if each(false, true) { _ = after(edit it, [:hide]) } else { perform(edit it, [:undo]) }
+  _ = after(edit it, [:wave(:front), :start_showing])
+  if each(false, true) { _ = after(edit it, [:end_showing]) } else { perform(edit it, [:undo]) }
   expect after(edit it, []) == drawing.smooth() and buttons(edit it) == (true, false)
   expect after(edit it, [:undo]) == just_the_ring()
 }
@@ -131,7 +131,7 @@ test "of 1,005 steps, Undo takes back just the last 1,000" {
   expect buttons(edit it) == (false, true)
 }
 
-type Deed = stroke(Tool, u8, u8) | sweep(Face) | show | recolor | undo | redo
+type Deed = stroke(Tool, u8, u8) | wave(Face) | show | recolor | undo | redo
 
 // The model looks at the sequins once each step has come to rest, and keeps a list of what it saw.
 test "Undo and Redo give each drawing back exactly, however quickly they're pressed" (
@@ -142,8 +142,8 @@ test "Undo and Redo give each drawing back exactly, however quickly they're pres
   for deed in deeds {
     touches: List<Touch> = match deed {
       :stroke(tool, x, y) => along(tool, [(55.0, 60.0), (F64(x) / 2.0, F64(y) / 2.5)])
-      :sweep(toward) => [:sweep(toward)]
-      :show => [:show, :hide]
+      :wave(toward) => [:wave(toward)]
+      :show => [:start_showing, :end_showing]
       :undo => {
         at = max(at - 1, 0)
         perform(edit it, [:undo])

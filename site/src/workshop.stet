@@ -49,9 +49,9 @@ pub fn choose_colors(colorway: Colorway) { change_to(Design { ..@chosen, colorwa
 
 pub fn set_swapped(is_swapped: Bool) { change_to(Design { ..@chosen, is_swapped }) }
 
-pub fn hide(message: Message) {
+pub fn sew_message(message: Message) {
   change_to(Design { ..@chosen, message })
-  play.show_and_hide()
+  play.show_message()
   toasts.show("Your message is sewn in. Stroke up to find it.", kind: :success)
 }
 
@@ -64,9 +64,8 @@ pub fn keep(latest: Drawing) {
 // Call this at the first frame. The demonstration is a real stroke, so it would spoil a drawing or
 // give a secret away. It's only for the link that the page was loaded with.
 pub fn offer_demonstration() {
-  if @current.drawn == drawing.smooth() and not @chosen.has_secret() and @handover != :afresh {
-    play.demonstrate()
-  }
+  if @current.drawn != drawing.smooth() or @chosen.message_kind().is_secret { return }
+  if @handover != :afresh { play.demonstrate() }
 }
 
 // The cushion on show, which the frame loop holds, and the design that it was sewn from.
