@@ -3,28 +3,23 @@ import random
 import ./color { Color }
 import ./drawing { Drawing }
 import ./fabric { Fabric, Tally }
+import ./foresight { outcome }
 import ./hand { Hand, Tool }
 import ./motion { Motion, Stir, Thread, ticks_per_second }
 import ./painting { Picture }
-import ./pillow { Seat }
 import ./pose { Quirk }
 import ./sequin { Colors, Face }
 import ./steps { Steps }
 import ./stitches { Index, count }
 import ./stuffing { Stuffing }
-import ./wave { Wave, wave_push }
+import ./surface { Surface, tick }
 import ./vector { Vector }
 
 pub unique type Cushion {
-  fabric: Fabric,
-  motion: Motion,
+  surface: Surface,
   stuffing: Stuffing,
-  seats: List<Seat>,
   quirks: List<Quirk>,
   hands: Map<Int, Hand> = Map(),
-  wave: Wave? = none,
-  // Whether the backs are on show, and a wave is still to come and hide them.
-  is_showing: Bool = false,
   // The drawing that the last frame reported.
   drawn: Drawing,
   steps: Steps = Steps(),
@@ -33,15 +28,14 @@ pub unique type Cushion {
   spare_ticks: F64 = 0.0,
 }
   // Hands and waves only push. They leave the moving to `Motion.tick`.
-  claim every method { @fabric.sequins == old @fabric.sequins }
+  claim every method { @surface.fabric.sequins == old @surface.fabric.sequins }
 
 // What the latest step is, until it's over.
 type Activity = stroke | wave | showing
 
-// Whether this is the same cushion as `earlier`, and its sequins have only moved by the rules. A
-// sequin is drawn at its seat, so keeping its stitch means keeping that too.
+// Whether this is the same cushion as `earlier`, and its sequins have only moved by the rules.
 pub spec fn Cushion.follows_from(self, earlier: Cushion) -> Bool {
-  @fabric.follows_from(earlier.fabric) and identical(@seats, earlier.seats)
+  @surface.follows_from(earlier.surface)
 }
 
 // Each hand has an id, since several fingers can be down at once.
@@ -71,16 +65,15 @@ pub data Report {
 }
 
 export fn sew(colors: [Colors], drawn: Drawing) -> Cushion {
-  claim every i, each in result.fabric.sequins {
+  claim every i, each in result.surface.fabric.sequins {
     each.colors == colors[i] and each.face == drawn[i] and each.lift == 0
   }
 
   var rng = random.new(2)
+  motion = Motion(List.filled_by(count, _ => Thread.random(edit rng)))
   Cushion {
-    fabric: Fabric(colors, drawn),
-    motion: Motion(List.filled_by(count, _ => Thread.random(edit rng))),
+    surface: Surface(Fabric(colors, drawn), motion),
     stuffing: Stuffing(count),
-    seats: pillow.seats(),
     quirks: List.filled_by(count, _ => Quirk.random(edit rng)),
     drawn,
   }
@@ -88,11 +81,11 @@ export fn sew(colors: [Colors], drawn: Drawing) -> Cushion {
 
 // Sews a cushion in other colors, with this one's steps and the drawing that it would rest in.
 export fn sew_again(cushion: Cushion, colors: [Colors]) -> Cushion {
-  claim every i, each in result.fabric.sequins {
-    each.colors == colors[i] and each.face == cushion.outcome()[i] and each.lift == 0
+  claim every i, each in result.surface.fabric.sequins {
+    each.colors == colors[i] and each.face == outcome(cushion.surface)[i] and each.lift == 0
   }
 
-  var sewn = sew(colors, cushion.outcome())
+  var sewn = sew(colors, outcome(cushion.surface))
   sewn.steps = cushion.steps
   sewn
 }
@@ -101,8 +94,8 @@ export fn sew_again(cushion: Cushion, colors: [Colors]) -> Cushion {
 pub proof fn twice_sewn_keeps_the_drawing(cushion: Cushion, first: [Colors], second: [Colors]) {
   claim if sew_again(cushion, first) returns once {
     if sew_again(once, second) returns twice {
-      every i, each in twice.fabric.sequins {
-        each.colors == second[i] and each.face == cushion.outcome()[i]
+      every i, each in twice.surface.fabric.sequins {
+        each.colors == second[i] and each.face == outcome(cushion.surface)[i]
       }
     }
   }
@@ -111,7 +104,7 @@ pub proof fn twice_sewn_keeps_the_drawing(cushion: Cushion, first: [Colors], sec
 // Applies the touches since the last frame, and then lets some time pass.
 export fn advance(edit cushion: Cushion, touches: [Touch], seconds: F64) -> Report {
   claim cushion.follows_from(old cushion)
-  claim result.tally == cushion.fabric.tally()
+  claim result.tally == cushion.surface.fabric.tally()
 
   // Sequins move only as time passes, so no touch can turn them all in an instant.
   claim never uses Fabric.tilt except [Motion.tick]
@@ -119,29 +112,19 @@ export fn advance(edit cushion: Cushion, touches: [Touch], seconds: F64) -> Repo
 
   for touch in touches { cushion.feel(touch) }
   hands = cushion.hands.values()
-  for index, seat in cushion.seats {
-    cushion.motion.hold(index, hands.any(hand => hand.touch_at(seat.position.flat()) > 0.0))
-  }
+  stir = pass_time(edit cushion, hands, seconds)
+  if not cushion.surface.has_waves() and cushion.under_way != :stroke { cushion.under_way = none }
+  foresight.revise(
+    edit cushion.drawn,
+    cushion.surface,
+    not hands.is_empty(),
+    not touches.is_empty(),
+  )
 
-  cushion.spare_ticks += seconds * ticks_per_second
-  var stir = Stir { is_moving: cushion.spare_ticks < 1.0 }
-  while cushion.spare_ticks >= 1.0 {
-    cushion.advance_wave()
-    cushion.motion.tick(edit cushion.fabric, edit stir)
-    cushion.spare_ticks -= 1.0
-  }
-
-  // An outcome may take many ticks to foresee, so that's done once, when the hands have lifted.
-  if not hands.is_empty() {
-    cushion.drawn = cushion.heading()
-  } else if not touches.is_empty() or not cushion.is_in_doubt() {
-    cushion.drawn = cushion.outcome()
-  }
-
-  is_springing = cushion.stuffing.advance(cushion.seats, hands, seconds)
+  is_springing = cushion.stuffing.advance(cushion.surface.seats, hands, seconds)
   Report {
-    is_moving: stir.is_moving or is_springing or cushion.wave is not none,
-    tally: cushion.fabric.tally(),
+    is_moving: stir.is_moving or is_springing or cushion.surface.wave is not none,
+    tally: cushion.surface.fabric.tally(),
     hands,
     flips: stir.flipped.map(index => cushion.flip_of(index)),
     drawn: cushion.drawn,
@@ -150,98 +133,21 @@ export fn advance(edit cushion: Cushion, touches: [Touch], seconds: F64) -> Repo
   }
 }
 
-// The side that a sequin is sure to end on, if it has been aimed or a wave is coming.
-fn Cushion.fate_of(self, index: Index) -> Face? {
-  if @motion.aim_of(index) is some(aim) { return aim }
-  if @is_showing { return :front }
-  wave = try @wave
-  if wave.has_passed(@seats[index].position.flat()) { none } else { wave.toward }
-}
-
-// Whether a stroke has left any sequin with a push that may or may not get it over.
-fn Cushion.is_in_doubt(self) -> Bool {
-  if @wave is some(wave) and wave.may_miss_some() { return true }
-  for index, each in @fabric.sequins {
-    if @motion.is_pushed_from(index, each.face) and @fate_of(index) is none { return true }
+fn pass_time(edit cushion: Cushion, hands: [Hand], seconds: F64) -> Stir {
+  cushion.surface.hold_under(hands)
+  cushion.spare_ticks += seconds * ticks_per_second
+  var stir = Stir { is_moving: cushion.spare_ticks < 1.0 }
+  while cushion.spare_ticks >= 1.0 {
+    tick(edit cushion.surface, edit stir)
+    cushion.spare_ticks -= 1.0
   }
 
-  false
-}
-
-// Where the sequins will rest, if none that's in doubt goes over.
-fn Cushion.heading(self) -> Drawing {
-  List.filled_by(count, index => @fate_of(index) else @fabric.sequins[index].face)
-}
-
-// Whether nothing is turning any sequin away from the side that it shows.
-spec fn Cushion.is_idle(self) -> Bool {
-  @wave is none and not @is_showing and every i, each in @fabric.sequins {
-    not @motion.is_pushed_from(i, each.face) and @motion.aim_of(i) != each.face.opposite()
-  }
-}
-
-// Where the sequins would rest if every hand were lifted now. Doubts are settled on a copy.
-fn Cushion.outcome(self) -> Drawing {
-  claim if @is_idle() {
-    every i, each in @fabric.sequins { result[i] == each.face }
-  }
-
-  // The harm to rule out is a showing that's saved, sent or redone, and so gives the message away.
-  claim if @is_showing {
-    every i in 0..count { result[i] == :front or @motion.aim_of(i) == :back }
-  }
-
-  if not @is_in_doubt() { return @heading() }
-
-  var later = Cushion {
-    fabric: @fabric,
-    motion: @motion,
-    stuffing: @stuffing,
-    seats: @seats,
-    quirks: @quirks,
-    wave: @wave,
-    is_showing: @is_showing,
-    drawn: @drawn,
-  }
-
-  var stir = Stir {}
-  for index in 0..count {
-    invariant later.is_showing == @is_showing
-    invariant every i in 0..count { later.motion.aim_of(i) == @motion.aim_of(i) }
-
-    later.motion.hold(index, false)
-  }
-
-  while later.is_in_doubt() {
-    invariant later.is_showing == @is_showing
-    invariant every i in 0..count { later.motion.aim_of(i) == @motion.aim_of(i) }
-
-    later.advance_wave()
-    later.motion.tick(edit later.fabric, edit stir)
-  }
-
-  later.heading()
-}
-
-// A wave leaves alone what has been drawn since it began.
-fn Cushion.advance_wave(edit self) {
-  claim @is_showing == old @is_showing
-  claim every i in 0..count { @motion.aim_of(i) == old @motion.aim_of(i) }
-
-  wave = @wave else return
-  for index, seat in @seats {
-    if wave.covers(seat.position.flat()) and @motion.aim_of(index) is none {
-      @motion.push(index, wave.toward, wave_push)
-    }
-  }
-
-  @wave = wave.advanced(1.0 / ticks_per_second)
-  if @wave is none and not @is_showing and @under_way != :stroke { @under_way = none }
+  stir
 }
 
 fn Cushion.flip_of(self, index: Index) -> Flip {
-  flipped = @fabric.sequins[index]
-  Flip { at: @seats[index].position.flat(), face: flipped.face, color: flipped.color() }
+  flipped = @surface.fabric.sequins[index]
+  Flip { at: @surface.place_of(index), face: flipped.face, color: flipped.color() }
 }
 
 fn Cushion.feel(edit self, touch: Touch) {
@@ -261,16 +167,22 @@ fn Cushion.feel(edit self, touch: Touch) {
       _ = @hands.swap_remove(id)
       if @hands.is_empty() and @under_way == :stroke { @under_way = none }
     }
-    :wave(toward) => @start_wave(toward, :wave)
-    :start_showing => @start_wave(:back, :showing)
-    :end_showing => if replace(edit @is_showing, false) { @wave = Wave { toward: :front } }
+    :wave(toward) => {
+      @begin(:wave)
+      @surface.start_wave(toward)
+    }
+    :start_showing => {
+      @begin(:showing)
+      @surface.start_showing()
+    }
+    :end_showing => @surface.end_showing()
     :undo => @undo()
-    :redo => if @steps.redo(@outcome()) is some(drawn) { @swing_to(drawn) }
+    :redo => if @steps.redo(outcome(@surface)) is some(drawn) { @swing_to(drawn) }
   }
 }
 
 fn Cushion.begin(edit self, activity: Activity) {
-  @steps.begin(@outcome())
+  @steps.begin(outcome(@surface))
   @under_way = activity
 }
 
@@ -279,7 +191,7 @@ fn Cushion.join_stroke(edit self) {
 }
 
 fn Cushion.undo(edit self) {
-  now = @outcome()
+  now = outcome(@surface)
 
   // A showing that began on a smooth cushion won't count as a step, but can still be cut short.
   if @under_way == :showing and not @steps.has_changed(now) {
@@ -291,26 +203,15 @@ fn Cushion.undo(edit self) {
 
 // Ends whatever is going on, and has every sequin swing to its side of the drawing.
 fn Cushion.swing_to(edit self, drawn: Drawing) {
-  claim every i in 0..count { @motion.aim_of(i) == drawn[i] }
-
   @hands.clear()
-  @wave = none
-  @is_showing = false
   @under_way = none
-  for index, face in drawn { @motion.aim(index, face) }
-}
-
-fn Cushion.start_wave(edit self, toward: Face, activity: Activity) {
-  @begin(activity)
-  @motion.forget_aims()
-  @wave = Wave { toward }
-  @is_showing = activity == :showing
+  @surface.swing_to(drawn)
 }
 
 // The line is worked out whole, so it's the same at any speed and in either direction.
 fn Cushion.draw(edit self, hand: Hand, to: Vector, face: Face) {
-  for index, seat in @seats {
-    if hand.passes_over(seat.position.flat(), to) { @motion.aim(index, face) }
+  for index, seat in @surface.seats {
+    if hand.passes_over(seat.position.flat(), to) { @surface.motion.aim(index, face) }
   }
 }
 
@@ -321,7 +222,7 @@ fn Cushion.dragged(edit self, take hand: Hand, to: Vector) -> Hand {
     return Hand { ..hand, at: to }
   }
 
-  if edit @wave is some(wave) { wave.disturbed_at = wave.traveled }
+  @surface.disturb_wave()
   steps = (to - hand.at).length().ceil().to_int_clamped(1, 300)
   step = (to - hand.at) / F64(steps)
   beneath = if hand.toward is some(toward) { toward.opposite() } else { @face_near(hand.at) }
@@ -329,10 +230,10 @@ fn Cushion.dragged(edit self, take hand: Hand, to: Vector) -> Hand {
     hand.slide(step, beneath)
     toward = hand.toward else continue
     degrees = hand.tool.grip * step.length()
-    for index, seat in @seats {
+    for index, seat in @surface.seats {
       if (seat.position.y - hand.at.y).abs() > hand.tool.reach() { continue }
       firmness = hand.touch_at(seat.position.flat())
-      if firmness > 0.0 { @motion.push(index, toward, degrees * firmness) }
+      if firmness > 0.0 { @surface.motion.push(index, toward, degrees * firmness) }
     }
   }
 
@@ -341,18 +242,18 @@ fn Cushion.dragged(edit self, take hand: Hand, to: Vector) -> Hand {
 
 fn Cushion.face_near(self, point: Vector) -> Face {
   var nearest = 0, least = F64.infinity()
-  for index, seat in @seats {
+  for index, seat in @surface.seats {
     distance = (seat.position.flat() - point).length()
     if distance < least { (nearest, least) = (index, distance) }
   }
 
-  @fabric.sequins[nearest].face
+  @surface.fabric.sequins[nearest].face
 }
 
 export fn picture(cushion: Cushion, lamp: Vector, width: Int) -> Picture {
-  sequins = cushion.fabric.sequins
+  sequins = cushion.surface.fabric.sequins
   disks = List.filled_by(count, index => {
-    (seat, dent) = (cushion.seats[index], cushion.stuffing.dent(index))
+    (seat, dent) = (cushion.surface.seats[index], cushion.stuffing.dent(index))
     pose.disk(sequins[index], seat, dent, cushion.quirks[index], lamp)
   })
 

@@ -44,8 +44,8 @@ fn stroke(
 // middle of the cushion.
 fn share_flipped(cushion: Cushion, left: F64, right: F64) -> F64 {
   var sewn = 0, flipped = 0
-  for index, each in cushion.fabric.sequins {
-    at = cushion.seats[index].position
+  for index, each in cushion.surface.fabric.sequins {
+    at = cushion.surface.seats[index].position
     if not (left < at.x < right and 25.0 < at.y < 65.0) { continue }
     sewn += 1
     if each.face == :back and each.lift < on_edge { flipped += 1 }
@@ -97,7 +97,7 @@ test "the sequins swing just as fast at any frame rate, even when frames are sho
     var cushion = plain_cushion()
     _ = advance(edit cushion, [:wave(:back)], 0.0)
     for _ in 0..rate / 4 { expect advance(edit cushion, [], 1.0 / F64(rate)).is_moving }
-    copy cushion.fabric.sequins
+    copy cushion.surface.fabric.sequins
   })
 
   expect after_a_while[0].any(each => each.face == :back)
@@ -163,15 +163,15 @@ test "a wave turns every sequin even if others are still swinging, and hands res
   _ = advance(edit cushion, [:wave(last)], 2.0)
   _ = advance(edit cushion, [:release(0), :release(1)], 0.0)
   _ = settle(edit cushion)
-  expect cushion.fabric.sequins.all(each => each.face == last and each.lift == 0)
+  expect cushion.surface.fabric.sequins.all(each => each.face == last and each.lift == 0)
 }
 
 // Lets one tick pass, and checks what each sequin did in it. Returns how many went over.
 fn watch_tick(edit cushion: Cushion, touches: [Touch]) -> Int {
-  before = copy cushion.fabric.sequins
+  before = copy cushion.surface.fabric.sequins
   report = advance(edit cushion, touches, 1.0 / ticks_per_second)
   var flips = List<Flip>()
-  for index, now in cushion.fabric.sequins {
+  for index, now in cushion.surface.fabric.sequins {
     was = before[index]
     if now == was { continue }
     expect (now.colors, now.stitch) == (was.colors, was.stitch)
@@ -180,7 +180,7 @@ fn watch_tick(edit cushion: Cushion, touches: [Touch]) -> Int {
 
     expect (was.lift, now.lift) == (90, 90)
     color = if now.face == :back { green_and_red.back } else { green_and_red.front }
-    flips.push(Flip { at: cushion.seats[index].position.flat(), face: now.face, color })
+    flips.push(Flip { at: cushion.surface.seats[index].position.flat(), face: now.face, color })
   }
 
   expect report.flips == flips
@@ -224,7 +224,9 @@ pub fn perform(edit cushion: Cushion, touches: [Touch]) {
   for touch in touches { _ = advance(edit cushion, [touch], 1.0 / 60.0) }
 }
 
-pub fn sides(cushion: Cushion) -> List<Face> { cushion.fabric.sequins.map(each => each.face) }
+pub fn sides(cushion: Cushion) -> List<Face> {
+  cushion.surface.fabric.sequins.map(each => each.face)
+}
 
 // The sides that a smooth cushion is left with.
 pub fn left_by(touches: [Touch]) -> List<Face> {
@@ -325,10 +327,10 @@ test "the pen and the eraser lay flat all that they touch, even if it's swinging
 
   perform(edit cushion, along(tool, [(44.0, 15.0), (44.0, 75.0)]))
   _ = settle(edit cushion)
-  for index, seat in cushion.seats {
+  for index, seat in cushion.surface.seats {
     if (seat.position.x - 44.0).abs() < 1.6 and 15.0 < seat.position.y < 75.0 {
-      expect cushion.fabric.sequins[index].face == face
-      expect cushion.fabric.sequins[index].lift < on_edge
+      expect cushion.surface.fabric.sequins[index].face == face
+      expect cushion.surface.fabric.sequins[index].lift < on_edge
     }
   }
 }
@@ -353,8 +355,8 @@ fn face_seen(seen: Picture, at: Vector) -> Face {
 test "a flipped sequin is painted above its stitch, over the neighbors that it landed on" {
   var cushion = plain_cushion()
   index = 50 * 54 + 27
-  stitch = cushion.seats[index].position.flat()
-  cushion.motion.push(index, :back, 260.0)
+  stitch = cushion.surface.seats[index].position.flat()
+  cushion.surface.motion.push(index, :back, 260.0)
   expect settle(edit cushion).backs == 1
 
   seen = picture(cushion, Vector { x: -0.3, y: -0.3 }, 1100)
@@ -381,7 +383,7 @@ test "every sequin is painted at its own stitch in its own color, on either side
 
     // This lamp is too far off to whiten any of them.
     seen = picture(cushion, Vector { x: 9.0 }, 1100)
-    for index, seat in cushion.seats {
+    for index, seat in cushion.surface.seats {
       at = (seat.position + seat.down * if face == :front { 1.1 } else { -1.1 }).flat() * 10.0
       pixel = seen.pixels[at.y.to_int_clamped() * seen.width + at.x.to_int_clamped()]
       strongest = [0, 1, 2].max_by(channel => (pixel >> (8 * channel)) & 0xff)
@@ -410,11 +412,11 @@ test "frame by frame, a sequin is painted rising, standing on edge and falling o
   var colors = List.filled(count, green_and_red)
   colors[index] = Colors { front: hex(0x0000ff), back: hex(0x0000ff) }
   var cushion = sew(colors, drawing.smooth()), reaches = List<F64>()
-  cushion.motion.push(index, :back, 260.0)
+  cushion.surface.motion.push(index, :back, 260.0)
   for _ in 0..20 {
     seen = picture(cushion, Vector { x: -0.3, y: -0.3 }, 1100)
-    reach = reach_of_blue(seen, cushion.seats[index].position.flat())
-    Sequin { face, lift, .. } = cushion.fabric.sequins[index]
+    reach = reach_of_blue(seen, cushion.surface.seats[index].position.flat())
+    Sequin { face, lift, .. } = cushion.surface.fabric.sequins[index]
     side = if face == :front { 1.0 } else { -1.0 }
     expect reach.is_near(side * 1.7 * F64(lift).to_radians().cos(), 0.35)
     reaches.push(reach)
@@ -441,7 +443,7 @@ test "no pixel or glint gives a message away, even from raised sequins, until th
 
     nudge: List<Touch> = [:press(1, :palm, on_scene(110, 110)), :drag(1, on_scene(110, 105))]
     expect advance(edit lettered, nudge, 0.1) == advance(edit blank, nudge, 0.1)
-    expect lettered.fabric.sequins.count(each => each.lift > 30) > 50
+    expect lettered.surface.fabric.sequins.count(each => each.lift > 30) > 50
     expect look_alike(lettered, blank)
 
     onward: List<Touch> = [:drag(1, on_scene(110, 80))]
@@ -468,7 +470,7 @@ test "after strokes that cross, no sequin is painted over one that lies on it" {
   _ = stroke(edit cushion, :comb, (30.0, 15.0), (80.0, 70.0))
   _ = stroke(edit cushion, :finger, (15.0, 50.0), (95.0, 40.0))
 
-  sequins = cushion.fabric.sequins
+  sequins = cushion.surface.fabric.sequins
   var is_painted = List.filled(count, false)
   for index in layers.from_the_top(sequins) {
     is_painted[index] = true
@@ -500,10 +502,10 @@ test "sequins that lie flat don't trade places in the picture as a palm crosses 
   _ = stroke(edit cushion, :palm, (15.0, 50.0), (95.0, 40.0))
   _ = advance(edit cushion, [:press(1, :palm, Vector { x: 20.0, y: 25.0 })], 0.0)
   for frame in 1..=40 {
-    before = flat_overlaps_as_painted(cushion.fabric.sequins)
+    before = flat_overlaps_as_painted(cushion.surface.fabric.sequins)
     to = Vector { x: 20.0 + 2.0 * F64(frame), y: 25.0 + 1.3 * F64(frame) }
     _ = advance(edit cushion, [:drag(1, to)], 1.0 / 60.0)
-    after = flat_overlaps_as_painted(cushion.fabric.sequins)
+    after = flat_overlaps_as_painted(cushion.surface.fabric.sequins)
     expect before.count(((upper, lower)) => after.has((lower, upper))) == 0
   }
 }
