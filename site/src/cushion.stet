@@ -1,4 +1,5 @@
-// The whole cushion. The page runs this module as Wasm, and holds the cushion by a handle.
+// The whole cushion, which hands each touch to the part that it's for. The page runs this module as
+// Wasm, and holds the cushion by a handle.
 import random
 import ./color { Color }
 import ./drawing { Drawing }
@@ -9,29 +10,26 @@ import ./motion { Motion, Stir, Thread, ticks_per_second }
 import ./painting { Picture }
 import ./pose { Quirk }
 import ./sequin { Colors, Face }
-import ./steps { Steps }
+import ./steps { Activity, Steps }
 import ./stitches { Index, count }
+import ./strokes
 import ./stuffing { Stuffing }
 import ./surface { Surface, tick }
 import ./vector { Vector }
 
 pub unique type Cushion {
-  surface: Surface,
+  pub readonly surface: Surface,
   stuffing: Stuffing,
   quirks: List<Quirk>,
   hands: Map<Int, Hand> = Map(),
   // The drawing that the last frame reported.
   drawn: Drawing,
   steps: Steps = Steps(),
-  under_way: Activity? = none,
   // Time that has passed, but is less than a whole tick.
   spare_ticks: F64 = 0.0,
 }
   // Hands and waves only push. They leave the moving to `Motion.tick`.
   claim every method { @surface.fabric.sequins == old @surface.fabric.sequins }
-
-// What the latest step is, until it's over.
-type Activity = stroke | wave | showing
 
 // Whether this is the same cushion as `earlier`, and its sequins have only moved by the rules.
 pub spec fn Cushion.follows_from(self, earlier: Cushion) -> Bool {
@@ -44,7 +42,7 @@ pub type Touch =
   | drag(id: Int, to: Vector)
   | release(id: Int)
   | wave(toward: Face)
-  // These two waves give the person a look at a message.
+  // Each of these starts a wave, and between them the person gets a look at the message.
   | start_showing
   | end_showing
   | undo
@@ -87,6 +85,9 @@ export fn sew_again(cushion: Cushion, colors: [Colors]) -> Cushion {
 
   var sewn = sew(colors, outcome(cushion.surface))
   sewn.steps = cushion.steps
+
+  // The new cushion has no hands or waves, so nothing is under way.
+  sewn.steps.finish()
   sewn
 }
 
@@ -113,13 +114,8 @@ export fn advance(edit cushion: Cushion, touches: [Touch], seconds: F64) -> Repo
   for touch in touches { cushion.feel(touch) }
   hands = cushion.hands.values()
   stir = pass_time(edit cushion, hands, seconds)
-  if not cushion.surface.has_waves() and cushion.under_way != :stroke { cushion.under_way = none }
-  foresight.revise(
-    edit cushion.drawn,
-    cushion.surface,
-    not hands.is_empty(),
-    not touches.is_empty(),
-  )
+  (is_hand_down, was_touched) = (not hands.is_empty(), not touches.is_empty())
+  foresight.revise(edit cushion.drawn, cushion.surface, is_hand_down, was_touched)
 
   is_springing = cushion.stuffing.advance(cushion.surface.seats, hands, seconds)
   Report {
@@ -128,7 +124,7 @@ export fn advance(edit cushion: Cushion, touches: [Touch], seconds: F64) -> Repo
     hands,
     flips: stir.flipped.map(index => cushion.flip_of(index)),
     drawn: cushion.drawn,
-    can_undo: cushion.under_way == :showing or cushion.steps.can_undo(cushion.drawn),
+    can_undo: cushion.steps.can_undo(cushion.drawn),
     can_redo: cushion.steps.can_redo(cushion.drawn),
   }
 }
@@ -142,6 +138,8 @@ fn pass_time(edit cushion: Cushion, hands: [Hand], seconds: F64) -> Stir {
     cushion.spare_ticks -= 1.0
   }
 
+  // A wave or a showing is over once its waves have passed.
+  if not cushion.surface.has_waves() and not cushion.steps.is_stroking() { cushion.steps.finish() }
   stir
 }
 
@@ -151,21 +149,25 @@ fn Cushion.flip_of(self, index: Index) -> Flip {
 }
 
 fn Cushion.feel(edit self, touch: Touch) {
+  // A stroke takes over from a showing as the step that's under way. The message is still on show
+  // then, so it has to stay out of the drawing.
+  claim if touch is :press(_, _, _) | :drag(_, _) | :release(_) {
+    @surface.is_smoothing_due == old @surface.is_smoothing_due
+  }
+
   match touch {
     :press(id, tool, at) => {
       @join_stroke()
-      hand = Hand { tool, at }
-      if tool.draws is some(face) { @draw(hand, at, face) }
-      @hands[id] = hand
+      @hands[id] = strokes.press(edit @surface, tool, at)
     }
     :drag(id, to) => {
       hand = @hands.get(id) else return
       @join_stroke()
-      @hands[id] = @dragged(hand, to)
+      @hands[id] = strokes.drag(edit @surface, hand, to)
     }
     :release(id) => {
       _ = @hands.swap_remove(id)
-      if @hands.is_empty() and @under_way == :stroke { @under_way = none }
+      if @hands.is_empty() and @steps.is_stroking() { @steps.finish() }
     }
     :wave(toward) => {
       @begin(:wave)
@@ -176,86 +178,22 @@ fn Cushion.feel(edit self, touch: Touch) {
       @surface.start_showing()
     }
     :end_showing => @surface.end_showing()
-    :undo => @undo()
+    :undo => if @steps.undo(outcome(@surface)) is some(drawn) { @swing_to(drawn) }
     :redo => if @steps.redo(outcome(@surface)) is some(drawn) { @swing_to(drawn) }
   }
 }
 
-fn Cushion.begin(edit self, activity: Activity) {
-  @steps.begin(outcome(@surface))
-  @under_way = activity
-}
+fn Cushion.begin(edit self, activity: Activity) { @steps.begin(activity, outcome(@surface)) }
 
 fn Cushion.join_stroke(edit self) {
-  if @under_way != :stroke { @begin(:stroke) }
+  if not @steps.is_stroking() { @begin(:stroke) }
 }
 
-fn Cushion.undo(edit self) {
-  now = outcome(@surface)
-
-  // A showing that began on a smooth cushion won't count as a step, but can still be cut short.
-  if @under_way == :showing and not @steps.has_changed(now) {
-    @swing_to(now)
-  } else if @steps.undo(now) is some(drawn) {
-    @swing_to(drawn)
-  }
-}
-
-// Ends whatever is going on, and has every sequin swing to its side of the drawing.
 fn Cushion.swing_to(edit self, drawn: Drawing) {
   @hands.clear()
-  @under_way = none
   @surface.swing_to(drawn)
 }
 
-// The line is worked out whole, so it's the same at any speed and in either direction.
-fn Cushion.draw(edit self, hand: Hand, to: Vector, face: Face) {
-  for index, seat in @surface.seats {
-    if hand.passes_over(seat.position.flat(), to) { @surface.motion.aim(index, face) }
-  }
-}
-
-// Takes the hand there in short steps, so that a quick stroke misses nothing on its way.
-fn Cushion.dragged(edit self, take hand: Hand, to: Vector) -> Hand {
-  if hand.tool.draws is some(face) {
-    @draw(hand, to, face)
-    return Hand { ..hand, at: to }
-  }
-
-  @surface.disturb_wave()
-  steps = (to - hand.at).length().ceil().to_int_clamped(1, 300)
-  step = (to - hand.at) / F64(steps)
-  beneath = if hand.toward is some(toward) { toward.opposite() } else { @face_near(hand.at) }
-  for _ in 0..steps {
-    hand.slide(step, beneath)
-    toward = hand.toward else continue
-    degrees = hand.tool.grip * step.length()
-    for index, seat in @surface.seats {
-      if (seat.position.y - hand.at.y).abs() > hand.tool.reach() { continue }
-      firmness = hand.touch_at(seat.position.flat())
-      if firmness > 0.0 { @surface.motion.push(index, toward, degrees * firmness) }
-    }
-  }
-
-  hand
-}
-
-fn Cushion.face_near(self, point: Vector) -> Face {
-  var nearest = 0, least = F64.infinity()
-  for index, seat in @surface.seats {
-    distance = (seat.position.flat() - point).length()
-    if distance < least { (nearest, least) = (index, distance) }
-  }
-
-  @surface.fabric.sequins[nearest].face
-}
-
 export fn picture(cushion: Cushion, lamp: Vector, width: Int) -> Picture {
-  sequins = cushion.surface.fabric.sequins
-  disks = List.filled_by(count, index => {
-    (seat, dent) = (cushion.surface.seats[index], cushion.stuffing.dent(index))
-    pose.disk(sequins[index], seat, dent, cushion.quirks[index], lamp)
-  })
-
-  painting.paint(sequins, disks, width)
+  painting.paint(cushion.surface, cushion.stuffing, cushion.quirks, lamp, width)
 }

@@ -236,7 +236,7 @@ pub fn left_by(touches: [Touch]) -> List<Face> {
   sides(cushion)
 }
 
-fn Cushion.side_near(self, x: F64, y: F64) -> Face { @face_near(Vector { x, y }) }
+fn Cushion.side_near(self, x: F64, y: F64) -> Face { @surface.face_near(Vector { x, y }) }
 
 // The number of separate patches that show this side.
 fn patches(faces: [Face], face: Face) -> Int {

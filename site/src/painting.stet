@@ -1,8 +1,11 @@
 // Paints the sequins' disks in their layers, and finds the glints on them.
 import ./layers
 import ./pillow { scene }
+import ./pose { Quirk }
 import ./raster { Disk, Raster }
-import ./sequin { Sequin }
+import ./stitches { count }
+import ./stuffing { Stuffing }
+import ./surface { Surface }
 import ./vector { Vector }
 
 const dazzling = 1.8
@@ -12,7 +15,18 @@ pub data Glint { at: Vector, strength: F64 }
 
 pub data Picture { width: Int, height: Int, pixels: List<u32>, glints: List<Glint> }
 
-pub fn paint(sequins: [Sequin], disks: [Disk], width: Int) -> Picture {
+pub fn paint(
+  surface: Surface,
+  stuffing: Stuffing,
+  quirks: [Quirk],
+  lamp: Vector,
+  width: Int,
+) -> Picture {
+  sequins = surface.fabric.sequins
+  disks = List.filled_by(count, index => {
+    pose.disk(sequins[index], surface.seats[index], stuffing.dent(index), quirks[index], lamp)
+  })
+
   scale = F64(width) / scene.x
   height = (scene.y * scale).round().to_int_clamped()
   var raster = Raster(width, height, scale)

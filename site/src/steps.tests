@@ -104,6 +104,20 @@ test "a showing on a smooth cushion can be cut short, but once it's over it isn'
   expect after(edit it, [:undo]) == just_the_ring()
 }
 
+test "Undo can cut a showing short until its second wave has passed, unless a stroke takes over" {
+  var it = plain_cushion()
+  _ = advance(edit it, [:start_showing], 2.6)
+  is_stroked = each(false, true)
+  if is_stroked { perform(edit it, along(:palm, [(55.0, 44.0)])) }
+  for touches in [List<Touch>(), [:end_showing]] {
+    report = advance(edit it, touches, 0.5)
+    expect report.tally.backs > 1000 and report.drawn == drawing.smooth()
+    expect report.can_undo == not is_stroked
+  }
+
+  expect after(edit it, []) == drawing.smooth() and buttons(edit it) == (false, false)
+}
+
 test "sixty steps can all be undone and redone" {
   set_time_limit(120s)
   var it = plain_cushion()

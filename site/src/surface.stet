@@ -34,6 +34,16 @@ pub spec fn Surface.follows_from(self, earlier: Surface) -> Bool {
 
 pub fn Surface.place_of(self, index: Index) -> Vector { @seats[index].position.flat() }
 
+pub fn Surface.face_near(self, point: Vector) -> Face {
+  var nearest = 0, least = F64.infinity()
+  for index, seat in @seats {
+    distance = (seat.position.flat() - point).length()
+    if distance < least { (nearest, least) = (index, distance) }
+  }
+
+  @fabric.sequins[nearest].face
+}
+
 // Whether a wave is running, or is due.
 pub fn Surface.has_waves(self) -> Bool { @wave is not none or @is_smoothing_due }
 
