@@ -1,4 +1,4 @@
-// Settles how a message is to be drawn, and breaks it into the lines that let it be sewn largest.
+// Breaks a message into the lines that let it be sewn largest.
 import unicode
 
 // The message has this much of the cloth, in sequin radii.
@@ -18,40 +18,6 @@ pub data Layout { lines: List<Text> = [], size: F64 = 0.0 }
 pub fn Layout.stretch(self) -> F64 {
   spare = room_height / (F64(@lines.size) * line_height * @size)
   min(spare, 26.0 / @size).clamp(1.0, 1.4)
-}
-
-// The first and last of each range of characters that are emoji by themselves, as ♥ isn't.
-const emoji_ranges = unicode.property_ranges("Emoji_Presentation") else panic("that's a property")
-
-// A font for letters may have its own plain 😂, which the browser takes unless it's asked for
-// color.
-pub fn with_colored_emoji(message: Str) -> Text {
-  var marked = ""
-  for grapheme in unicode.graphemes(message) {
-    marked.add(grapheme)
-    if grapheme.char_count() == 1 and grapheme.chars.all(is_emoji) { marked.add("\u{fe0f}") }
-  }
-
-  marked
-}
-
-fn is_emoji(character: Char) -> Bool {
-  emoji_ranges.chunks(2).any(range => range[0] <= Int(character) <= range[1])
-}
-
-// A message takes its direction from its first letter. Unicode counts the emoji ℹ as one.
-pub fn runs_from_the_right(message: Str) -> Bool {
-  for character in message.chars {
-    if unicode.is_letter(character) and character != 'ℹ' { return is_from_the_right(character) }
-  }
-
-  false
-}
-
-// Unicode keeps these ranges for scripts that run from the right.
-fn is_from_the_right(letter: Char) -> Bool {
-  Int(letter) is 0x590..=0x8ff | 0xfb1d..=0xfdff | 0xfe70..=0xfeff | 0x10800..=0x10fff
-    | 0x1e800..=0x1efff
 }
 
 // `measure` gives the width of some text, in ems.

@@ -16,22 +16,3 @@ test "every letter is kept in order, and fits on the cloth" (lengths: List<u8>) 
   expect layout.lines.all(line => measure_plainly(line) * layout.size < 90.001)
   expect F64(layout.lines.size) * line_height * layout.size * layout.stretch() < 68.001
 }
-
-test "only an emoji that stands alone is asked for in color" {
-  expect with_colored_emoji("HA 😂☕") == "HA 😂\u{fe0f}☕\u{fe0f}"
-  as_they_are = "YOU ♥ © #1 ❤️ 👍🏽 🇨🇦 👨‍👩‍👧‍👦 ☕\u{fe0e}"
-  expect with_colored_emoji(as_they_are) == as_they_are
-}
-
-test runs_from_the_right {
-  ""          => false
-  "2027!"     => false
-  "٢٠٢٧؟"     => false
-  "Hi שלום!"  => false
-  "生日 שלום" => false
-  "שלום Sam"  => true
-  "7 مبروك"   => true
-  "ℹ️ שלום"   => true
-  "ﷲ"         => true
-  "𞤀𞤣𞤤𞤢𞤥"     => true
-}
