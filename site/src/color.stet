@@ -1,3 +1,5 @@
+import colors
+
 // The standard Color has a private field, so it couldn't be passed to the Wasm that paints.
 pub data Color { red: u8, green: u8, blue: u8 }
 
@@ -8,7 +10,8 @@ pub fn hex(code: u32) -> Color {
   Color { red: u8.wrap(code >> 16), green: u8.wrap(code >> 8), blue: u8.wrap(code) }
 }
 
-pub fn Color.css(self) -> Text { "rgb({@red} {@green} {@blue})" }
+// Markup takes a standard Color where it would refuse text, and it prints as CSS.
+pub fn Color.css(self) -> colors.Color { colors.rgb(@red, @green, @blue) }
 
 // Returns this color for a share of 0, and the other for a share of 1.
 pub fn Color.mixed_with(self, other: Color, share: F64) -> Color {

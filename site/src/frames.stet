@@ -24,8 +24,9 @@ pub var hands = List<Hand>()
 pub var can_undo = false
 pub var can_redo = false
 
-// Whether the browser has reset its graphics since the last frame, which leaves the canvas blank.
-var is_wiped = false
+// Whether the canvas shows the cushion as it stands. It doesn't once that has moved, or once the
+// browser has reset its graphics, which leaves the canvas blank.
+var is_painted = false
 
 // What the loop keeps from one frame to the next.
 type Display {
@@ -34,13 +35,12 @@ type Display {
   resolution: Resolution = Resolution(),
   glints: List<Glint> = [],
   is_moving: Bool = true,
-  is_painted: Bool = false,
 }
 
 task run {
   await next_draw()
   pen = pen_of("canvas#sequins") else return
-  pen.canvas.on_contextrestored(_ => @is_wiped = true)
+  pen.canvas.on_contextrestored(_ => @is_painted = false)
   starlight = Starlight(pen_of("canvas#sparks") else return)
   var display = Display { piece: workshop.first_workpiece() }
   var sparks = Sparks()
@@ -62,6 +62,7 @@ task run {
     if workshop.catch_up(edit display.piece) { display.is_moving = true }
     var flips = List<Flip>()
     if display.advance(seconds) is some(report) {
+      @is_painted = false
       @tally = report.tally
       @hands = report.hands
       @can_undo = report.can_undo
@@ -71,8 +72,7 @@ task run {
       rustle.play(flips, seconds)
     }
 
-    if @is_wiped { (display.is_painted, @is_wiped) = (false, false) }
-    display.paint(pen)
+    paint(edit display, pen)
     if play.prefers_calm() {
       starlight.draw(display.glints, [], 0.0)
     } else {
@@ -96,27 +96,26 @@ fn Display.advance(edit self, seconds: F64) -> Report? {
   report = @piece.advance(touches, seconds)
   @lamp = lamp
   @is_moving = is_disturbed or report.is_moving
-  @is_painted = false
   report
 }
 
-fn Display.paint(edit self, pen: CanvasRenderingContext2D) {
+fn paint(edit display: Display, pen: CanvasRenderingContext2D) {
   sharp = (F64(pen.canvas.client_width) * window.device_pixel_ratio).round().to_int_clamped()
-  width = @resolution.width(sharp, @is_moving)
+  width = display.resolution.width(sharp, display.is_moving)
   if @is_painted and width == pen.canvas.width { return }
 
   started = window.performance.now()
-  picture = cushion.picture(@piece.cushion, @lamp, width)
-  show(pen, picture)
-  if @is_moving {
-    @resolution.record(width, window.performance.now() - started)
+  picture = cushion.picture(display.piece.cushion, display.lamp, width)
+  put_on_canvas(pen, picture)
+  if display.is_moving {
+    display.resolution.record(width, window.performance.now() - started)
   }
 
-  @glints = picture.glints
+  display.glints = picture.glints
   @is_painted = true
 }
 
-fn show(pen: CanvasRenderingContext2D, picture: Picture) {
+fn put_on_canvas(pen: CanvasRenderingContext2D, picture: Picture) {
   if pen.canvas.width != picture.width or pen.canvas.height != picture.height {
     pen.canvas.width = picture.width
     pen.canvas.height = picture.height

@@ -1,10 +1,7 @@
 // Strokes the cushion with the arrow keys.
 import ./pillow { scene }
-import ./play
+import ./play { keyboard_id }
 import ./vector { Vector }
-
-// No browser gives a pointer this id.
-const keyboard = -101
 
 const step = 4.0
 
@@ -26,13 +23,13 @@ pub fn press(event: KeyEvent) {
 
   from = within_scene(play.pointer else scene / 2.0)
   to = within_scene(from + heading * step)
-  if not event.shift and not play.is_held(keyboard) { play.press(keyboard, from) }
+  if not event.shift and not play.is_held(keyboard_id) { play.press(keyboard_id, from) }
 
-  play.drag(keyboard, to)
+  play.drag(keyboard_id, to)
   play.point_at(to)
 }
 
-pub fn release() { play.release(keyboard) }
+pub fn release() { play.release(keyboard_id) }
 
 fn within_scene(at: Vector) -> Vector {
   Vector { x: at.x.clamp(0.0, scene.x), y: at.y.clamp(0.0, scene.y) }

@@ -177,11 +177,9 @@ pub view SoundSwitch() {
 
 // A sequin that's half of each color.
 view Swatch(palette: Palette) {
-  (front, back) = (palette.front.at(0.5), palette.back.at(0.5))
-
   <svg viewBox="-10 -10 20 20" aria-hidden="true">
-    <circle r="10" fill="rgb({front.red} {front.green} {front.blue})"/>
-    <path d="M7.07 -7.07A10 10 0 0 1 -7.07 7.07z" fill="rgb({back.red} {back.green} {back.blue})"/>
+    <circle r="10" fill={palette.front.at(0.5).css()}/>
+    <path d="M7.07 -7.07A10 10 0 0 1 -7.07 7.07z" fill={palette.back.at(0.5).css()}/>
     <circle cy="-6" r="1.3" fill="#1d141c"/>
   </svg>
 }

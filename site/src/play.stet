@@ -11,6 +11,11 @@ pub var tool = Tool.finger
 // Where the pointer last was, in the scene's coordinates, or none if it has left.
 pub var pointer: Vector? = none
 
+// A hand's id is its pointer's. These two have no pointer, so each has an id of its own that no
+// browser gives out.
+const ghost_id = -100
+pub const keyboard_id = -101
+
 var held_ids = Set<Int>()
 
 // The tool follows the pointer while it isn't pressed.
@@ -88,22 +93,19 @@ pub fn end_touches() -> List<Touch> {
   take_touches()
 }
 
-// No browser gives a pointer this id.
-const ghost = -100
-
-// A finger strokes the cushion by itself, to show what it does.
+// A ghost finger strokes the cushion by itself, to show what it does.
 pub action demonstrate() {
   restart if running
 
   if prefers_calm() { return }
   await sleep(500ms)
-  @touches.push(:press(ghost, :finger, flourish(0.0)))
+  @touches.push(:press(ghost_id, :finger, flourish(0.0)))
   for step in 1..=100 {
     await sleep(16ms)
-    @touches.push(:drag(ghost, flourish(F64(step) / 100.0)))
+    @touches.push(:drag(ghost_id, flourish(F64(step) / 100.0)))
   }
 
-  @touches.push(:release(ghost))
+  @touches.push(:release(ghost_id))
 }
 
 // An S that climbs from the lower left to the upper right, as `share` runs from 0 to 1.
@@ -114,7 +116,7 @@ fn flourish(share: F64) -> Vector {
 fn stop_demonstrating() {
   if not demonstrate.running { return }
   demonstrate.stop()
-  @touches.push(:release(ghost))
+  @touches.push(:release(ghost_id))
 }
 
 pub fn point_at(at: Vector?) { @pointer = at }

@@ -45,7 +45,7 @@ pub fn Sheet.print_line(self, line: Int, ink: Color) -> Print { @print(line, lin
 // Draws just the lines from `first` up to `end`, each in its place.
 fn Sheet.print(self, first: Int, end: Int, ink: Color) -> Print {
   @pen.clear_rect(-width / 2, -height / 2, width, height)
-  @pen.fill_style = ink.css()
+  @pen.fill_style = "{ink.css()}"
   size = @layout.size * F64(scale)
   for line in first..end {
     from_middle = F64(line) - F64(@layout.lines.size - 1) / 2.0

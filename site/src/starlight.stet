@@ -80,7 +80,7 @@ fn Starlight.draw_star(self, x: F64, y: F64, radius: F64, opacity: F64) {
 fn Starlight.draw_spark(self, spark: Spark) {
   tail = spark.at - spark.velocity * 0.07
   @draw_star(spark.at.x, spark.at.y, spark.size * 1.5, spark.brightness())
-  @pen.stroke_style = spark.flip.color.mixed_with(white, 0.45).css()
+  @pen.stroke_style = "{spark.flip.color.mixed_with(white, 0.45).css()}"
   @pen.line_width = 0.13 * spark.size
   @pen.begin_path()
   @pen.move_to(spark.at.x, spark.at.y)

@@ -3,10 +3,13 @@
 import extra/undo
 import ./drawing { Drawing }
 
+// README.md promises that this many can be undone. Past that, the oldest is forgotten.
+const steps_kept = 1000
+
 pub type Activity = stroke | wave | showing
 
 pub type Steps {
-  history: undo.History<Drawing> = undo.History<Drawing>.new(),
+  history: undo.History<Drawing> = undo.History<Drawing>.new(max_steps: steps_kept),
   // The drawing from before the step that's open.
   start: Drawing? = none,
   // What that step is, until its hands have lifted or its waves have passed.
@@ -16,7 +19,7 @@ pub type Steps {
   // this, and it stops when the second wave sets off, while this lasts until that has passed.
   under_way: Activity? = none,
 }
-  claim @history.max_steps >= 50
+  claim @history.max_steps == steps_kept
 
 pub fn Steps.new() -> Steps { Steps {} }
 
