@@ -1,6 +1,6 @@
 import random
 import test_tabs { BrowserTab, becomes_true, css, wait }
-import ./cushion { random_drawing }
+import ./fixtures { random_drawing }
 import ./drawing { Drawing }
 import ./helpers {
   Hue, count_names, counts, draw_ring, hue_at, open_cushion, ring_and_ground, sew, stroke, swap,
@@ -218,10 +218,10 @@ test "an old link opens hidden over any drawing, and removing its message leaves
 
   draw_ring(tab)
   before = copied_by(tab, with_drawing)
-  expect helpers.ring().any(((x, y)) => hue_at(tab, x, y - 0.7) == :yellow)
+  expect fixtures.ring().any(((x, y)) => hue_at(tab, x, y - 0.7) == :yellow)
   tab.click("Remove the message")
   wait(200ms)
-  expect helpers.ring().all(((x, y)) => hue_at(tab, x, y - 0.7) == :red)
+  expect fixtures.ring().all(((x, y)) => hue_at(tab, x, y - 0.7) == :red)
   expect copied_by(tab, with_drawing) == before.replace("SVQnUyBBIEdJUkw", "")
   expect not tab.has_text(css("header"), written)
 

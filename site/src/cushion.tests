@@ -1,44 +1,12 @@
 import ./color { hex }
-import ./dyes { dye, every_palette }
-import ./helpers { ring }
+import ./dyes { dye }
+import ./fixtures {
+  Gesture, along, blue_and_white, every_palette, green_and_red, left_by, perform, plain_cushion,
+  random_drawing, ring, settle, sides, spot, stroke,
+}
 import ./layers
 import ./lighting
 import ./sequin { Sequin, on_edge }
-
-const green_and_red = Colors { front: hex(0x00ff00), back: hex(0xff0000) }
-
-pub fn plain_cushion() -> Cushion { sew(List.filled(count, green_and_red), drawing.smooth()) }
-
-pub fn settle(edit cushion: Cushion) -> Tally {
-  for _ in 0..600 {
-    report = advance(edit cushion, [], 1.0 / 60.0)
-    if not report.is_moving { return report.tally }
-  }
-
-  panic("the cushion never came to rest")
-}
-
-// Strokes in a straight line over some frames, and waits for the sequins to settle.
-fn stroke(
-  edit cushion: Cushion,
-  tool: Tool,
-  from: (F64, F64),
-  to: (F64, F64),
-  frames: Int = 30,
-) -> Tally {
-  (start, end) = (Vector { x: from.0, y: from.1 }, Vector { x: to.0, y: to.1 })
-  _ = advance(edit cushion, [:press(1, tool, start)], 1.0 / 60.0)
-  for frame in 1..=frames {
-    _ = advance(
-      edit cushion,
-      [:drag(1, start + (end - start) * (F64(frame) / F64(frames)))],
-      1.0 / 60.0,
-    )
-  }
-
-  _ = advance(edit cushion, [:release(1)], 1.0 / 60.0)
-  settle(edit cushion)
-}
 
 // The share of the sequins that lie back up, of those that are sewn between two lines down the
 // middle of the cushion.
@@ -118,27 +86,13 @@ test "a sideways stroke flips green to red, and then red to green" {
   expect stroke(edit cushion, :finger, (31.0, 44.0), (80.0, 44.0)).backs < flipped / 10
 }
 
-type Step = press(Bool, Tool, u8, u8) | drag(Bool, u8, u8) | release(Bool) | wave(Face) | wait
-
-fn on_scene(x: u8, y: u8) -> Vector { Vector { x: F64(x) / 2.0, y: F64(y) / 2.5 } }
-
-fn Step.touches(self) -> List<Touch> {
-  match self {
-    :press(id, tool, x, y) => [:press(Int(id), tool, on_scene(x, y))]
-    :drag(id, x, y) => [:drag(Int(id), on_scene(x, y))]
-    :release(id) => [:release(Int(id))]
-    :wave(toward) => [:wave(toward)]
-    :wait => []
-  }
-}
-
 test "whatever two hands do at once, it settles, and a wave turns every sequin" (
-  steps: [Step; 12],
+  gestures: [Gesture; 12],
   last: Face,
 ) {
   set_time_limit(120s)
   var cushion = plain_cushion()
-  for step in steps { _ = advance(edit cushion, step.touches(), 0.03) }
+  for gesture in gestures { _ = advance(edit cushion, gesture.touches(), 0.03) }
 
   expect advance(edit cushion, [:release(0), :release(1)], 0.0).hands.is_empty()
   _ = settle(edit cushion)
@@ -148,17 +102,13 @@ test "whatever two hands do at once, it settles, and a wave turns every sequin" 
 }
 
 test "a wave turns every sequin even if others are still swinging, and hands rest on them" (
-  steps: [Step; 8],
+  gestures: [Gesture; 8],
   last: Face,
 ) {
   set_time_limit(120s)
   var cushion = plain_cushion()
-  _ = advance(
-    edit cushion,
-    [:press(0, :palm, on_scene(110, 180)), :press(1, :comb, on_scene(60, 60))],
-    0.0,
-  )
-  for step in steps { _ = advance(edit cushion, step.touches(), 0.05) }
+  _ = advance(edit cushion, [:press(0, :palm, spot(110, 180)), :press(1, :comb, spot(60, 60))], 0.0)
+  for gesture in gestures { _ = advance(edit cushion, gesture.touches(), 0.05) }
 
   _ = advance(edit cushion, [:wave(last)], 2.0)
   _ = advance(edit cushion, [:release(0), :release(1)], 0.0)
@@ -190,10 +140,10 @@ fn watch_tick(edit cushion: Cushion, touches: [Touch]) -> Int {
 test "tick by tick, under hands and waves at once, each sequin swings and reports its flips" {
   set_time_limit(120s)
   var cushion = plain_cushion()
-  (left, right) = (on_scene(60, 110), on_scene(160, 110))
+  (left, right) = (spot(60, 110), spot(160, 110))
   turns: List<List<Touch>> = [
-    [:press(0, :palm, left), :drag(0, on_scene(80, 10)), :press(1, :comb, right)],
-    [:wave(:back), :drag(1, on_scene(100, 20))],
+    [:press(0, :palm, left), :drag(0, spot(80, 10)), :press(1, :comb, right)],
+    [:wave(:back), :drag(1, spot(100, 20))],
     [:wave(:front), :drag(0, left), :release(1)],
     [:drag(0, right), :release(0)],
     along(:pen, ring()) + along(:eraser, [(55.0, 10.0), (55.0, 80.0)]),
@@ -206,34 +156,6 @@ test "tick by tick, under hands and waves at once, each sequin swings and report
     for _ in 0..60 { flipped += watch_tick(edit cushion, []) }
     expect flipped > 100
   }
-}
-
-// Touches that take a tool along a path, with one jump to each point.
-pub fn along(tool: Tool, path: [(F64, F64)]) -> List<Touch> {
-  var touches = List<Touch>()
-  for (x, y) in path {
-    at = Vector { x, y }
-    touches.push(if touches.is_empty() { :press(1, tool, at) } else { :drag(1, at) })
-  }
-
-  touches + [:release(1)]
-}
-
-// Gives the cushion a frame for each touch, and doesn't wait for it to settle.
-pub fn perform(edit cushion: Cushion, touches: [Touch]) {
-  for touch in touches { _ = advance(edit cushion, [touch], 1.0 / 60.0) }
-}
-
-pub fn sides(cushion: Cushion) -> List<Face> {
-  cushion.surface.fabric.sequins.map(each => each.face)
-}
-
-// The sides that a smooth cushion is left with.
-pub fn left_by(touches: [Touch]) -> List<Face> {
-  var cushion = plain_cushion()
-  perform(edit cushion, touches)
-  _ = settle(edit cushion)
-  sides(cushion)
 }
 
 fn Cushion.side_near(self, x: F64, y: F64) -> Face { @surface.face_near(Vector { x, y }) }
@@ -441,12 +363,12 @@ test "no pixel or glint gives a message away, even from raised sequins, until th
     var blank = sew(dye(palette, List.filled(count, none)), drawing.smooth())
     expect look_alike(lettered, blank)
 
-    nudge: List<Touch> = [:press(1, :palm, on_scene(110, 110)), :drag(1, on_scene(110, 105))]
+    nudge: List<Touch> = [:press(1, :palm, spot(110, 110)), :drag(1, spot(110, 105))]
     expect advance(edit lettered, nudge, 0.1) == advance(edit blank, nudge, 0.1)
     expect lettered.surface.fabric.sequins.count(each => each.lift > 30) > 50
     expect look_alike(lettered, blank)
 
-    onward: List<Touch> = [:drag(1, on_scene(110, 80))]
+    onward: List<Touch> = [:drag(1, spot(110, 80))]
     expect advance(edit lettered, onward, 0.1).tally == advance(edit blank, onward, 0.1).tally
     expect not look_alike(lettered, blank)
   }
@@ -510,13 +432,6 @@ test "sequins that lie flat don't trade places in the picture as a palm crosses 
   }
 }
 
-pub fn random_drawing(seed: u8) -> Drawing {
-  var rng = random.new(seed)
-  List.filled_by(count, _ => if rng.chance(0.5) { Face.back } else { Face.front })
-}
-
-const blue_and_white = Colors { front: hex(0x0000ff), back: hex(0xffffff) }
-
 test "a cushion that's sewn with a drawing is at rest in it" {
   var cushion = sew(List.filled(count, green_and_red), random_drawing(1))
   report = advance(edit cushion, [], 1.0 / 60.0)
@@ -525,12 +440,12 @@ test "a cushion that's sewn with a drawing is at rest in it" {
 }
 
 test "the drawing is known as soon as the hands lift, and a new cushion gets just that" (
-  steps: [Step; 6],
+  gestures: [Gesture; 6],
 ) {
   set_time_limit(120s)
   var cushion = plain_cushion()
-  _ = advance(edit cushion, [:press(0, :palm, on_scene(110, 180))], 0.0)
-  for step in steps { _ = advance(edit cushion, step.touches(), 0.03) }
+  _ = advance(edit cushion, [:press(0, :palm, spot(110, 180))], 0.0)
+  for gesture in gestures { _ = advance(edit cushion, gesture.touches(), 0.03) }
 
   resewn = sew_again(cushion, List.filled(count, blue_and_white))
   foreseen = advance(edit cushion, [:release(0), :release(1)], 0.0).drawn

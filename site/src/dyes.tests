@@ -1,3 +1,5 @@
+import ./fixtures { every_palette }
+
 fn stencil_with(index: Int, ink: Color) -> List<Color?> {
   List.filled_by(count, at => if at == index { some(ink) } else { none })
 }
@@ -8,10 +10,6 @@ fn distance(a: Color, b: Color) -> Int {
 
 const blank: List<Color?> = List.filled(count, none)
 const holly = Colorway.holly.palette(false)
-
-pub fn every_palette() -> List<Palette> {
-  Colorway.all.flat_map(colorway => [colorway.palette(false), colorway.palette(true)])
-}
 
 test "a message changes only the backs that it covers" {
   (plain, marked) = (dye(holly, blank), dye(holly, stencil_with(2000, hex(0x2040ff))))

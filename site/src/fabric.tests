@@ -1,8 +1,4 @@
-import ./color { hex }
-
-const green_and_red = Colors { front: hex(0x00a050), back: hex(0xc8001e) }
-
-pub fn plain_fabric() -> Fabric { Fabric(List.filled(count, green_and_red), drawing.smooth()) }
+import ./fixtures { plain_fabric }
 
 // The first sequin of the second row lies under the first two of the top row.
 const under = 54

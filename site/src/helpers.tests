@@ -1,6 +1,7 @@
 // Steps and questions for the page tests. Places on the cushion are in the scene's coordinates,
 // which run to 110 across and 88 down.
 import test_tabs { BrowserTab, css, open_blank_tab, wait }
+import ./fixtures { ring }
 
 // Unless the address says otherwise, this is a green and red cushion with no message.
 pub fn open_cushion(
@@ -51,14 +52,6 @@ pub fn trace_path(tab: BrowserTab, path: [(F64, F64)]) {
 
   tab.pointer_up()
   wait(100ms)
-}
-
-// Points round a ring of radius 17, which end where they began.
-pub fn ring() -> List<(F64, F64)> {
-  List.filled_by(25, step => {
-    angle = F64(15 * step).to_radians()
-    (30.0 + 17.0 * angle.cos(), 44.0 + 17.0 * angle.sin())
-  })
 }
 
 // This leaves the Pen chosen.

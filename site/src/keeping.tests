@@ -1,4 +1,4 @@
-import ./cushion { random_drawing }
+import ./fixtures { random_drawing }
 
 test "a drawing with no entry, as an earlier version kept it, lasts through a reload alone" {
   drawn_on = Link { drawn: random_drawing(6) }

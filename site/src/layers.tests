@@ -1,4 +1,4 @@
-import ./fabric { Fabric, plain_fabric }
+import ./fixtures { plain_fabric }
 import ./sequin { upright }
 
 test "a sequin that has gone over comes before those that it landed on" {

@@ -1,5 +1,5 @@
 import codec
-import ./cushion { random_drawing }
+import ./fixtures { random_drawing }
 
 expect Link { design: Design { colorway: :sugar, message: "Hi ♥" } }.code()
   == "2.sugar.SGkg4pml.smooth.end"

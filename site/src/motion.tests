@@ -1,5 +1,5 @@
 import random
-import ./fabric { plain_fabric }
+import ./fixtures { plain_fabric }
 import ./stitches { columns }
 
 // This one is in row 40. The two that lie on it are 54 and 55 before it.

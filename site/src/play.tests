@@ -1,4 +1,5 @@
 import test_tabs { BrowserTab, css, wait }
+import ./fixtures
 import ./helpers {
   counts, draw_ring, field, hue_at, move_to, open_cushion, sew, stroke, trace_path,
 }
@@ -152,7 +153,7 @@ test "a message leaves the cushion smooth, and Undo brings the drawing back over
   tab.click("Undo")
   wait(3s)
   expect counts(tab) == ring
-  expect helpers.ring().any(((x, y)) => hue_at(tab, x, y - 0.7) == :yellow)
+  expect fixtures.ring().any(((x, y)) => hue_at(tab, x, y - 0.7) == :yellow)
 }
 
 test "a link clears the steps" {

@@ -1,11 +1,9 @@
 import random
-import ./color { hex }
+import ./fixtures { green_and_red }
 import ./lighting { usual_lamp }
 import ./pillow
-import ./sequin { Colors, Face, Lift, on_edge }
-import ./stitches { Index, Stitch, count }
-
-const green_and_red = Colors { front: hex(0x00ff00), back: hex(0xff0000) }
+import ./sequin { Face, Lift, on_edge }
+import ./stitches { Index, Stitch }
 
 // A stitch at the origin, on cloth that faces the viewer.
 const level_seat = Seat {

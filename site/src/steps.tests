@@ -1,9 +1,8 @@
-import ./color { hex }
-import ./cushion { Cushion, Touch, advance, along, left_by, perform, plain_cushion, settle, sides }
+import ./cushion { Cushion, Touch, advance, sew_again }
 import ./fabric { Tally }
+import ./fixtures { along, blue_and_white, left_by, perform, plain_cushion, ring, settle, sides }
 import ./hand { Tool }
-import ./helpers { ring }
-import ./sequin { Colors, Face }
+import ./sequin { Face }
 import ./stitches { count }
 import ./vector { Vector }
 
@@ -169,8 +168,7 @@ test "Undo and Redo give each drawing back exactly, however quickly they're pres
         continue
       }
       :recolor => {
-        colors = List.filled(count, Colors { front: hex(0x0000ff), back: hex(0xffffff) })
-        it = cushion.sew_again(it, colors)
+        it = sew_again(it, List.filled(count, blue_and_white))
         continue
       }
     }
