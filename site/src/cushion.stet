@@ -20,7 +20,7 @@ import ./vector { Vector }
 pub unique type Cushion {
   pub readonly surface: Surface,
   stuffing: Stuffing,
-  quirks: List<Quirk>,
+  pub readonly quirks: List<Quirk>,
   hands: Map<Int, Hand> = Map(),
   // The drawing that the last frame reported.
   drawn: Drawing,
