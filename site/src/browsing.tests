@@ -1,30 +1,14 @@
 import random
-import test_tabs { BrowserTab, becomes_true, css, wait }
-import ./fixtures { random_drawing }
+import test_tabs { becomes_true, css, wait }
 import ./drawing { Drawing }
+import ./fixtures { random_drawing, ring }
 import ./helpers {
-  Hue, count_names, counts, draw_ring, hue_at, open_cushion, ring_and_ground, sew, stroke, swap,
+  Hue, all_flipped, copied_by, count_names, counts, damaged, draw_ring, expect_to_stay,
+  for_a_friend, has_lettering, hue_at, just_the_ring, longest_link, open_cushion, plain_holly,
+  ring_and_ground, sew, shade_at, stroke, swap, untouched, with_drawing,
 }
 
 with test_tabs
-
-const untouched: List<Int> = [4428, 0, 0]
-const damaged = "That link is damaged, so this is a fresh cushion."
-const for_a_friend = "Copy a link for a friend"
-const with_drawing = "Copy a link with my drawing"
-
-// Presses a button, and returns what it copied as an address on this site.
-fn copied_by(tab: BrowserTab, button: Str) -> Text {
-  tab.click(button)
-  wait(100ms)
-  (start, some(code)) = (tab.copied() else "").cut('#') else panic("no link was copied")
-  expect start.starts_with("http") and start.ends_with("/")
-  "/#{code}"
-}
-
-fn has_lettering(tab: BrowserTab) -> Bool {
-  any step in 0..20 { hue_at(tab, 25.0 + 3.0 * F64(step), 32.0) == :yellow }
-}
 
 test "only the link with the drawing gives the message away" {
   set_time_limit(120s)
@@ -38,20 +22,15 @@ test "only the link with the drawing gives the message away" {
   wait(2s)
   showing = copied_by(tab, with_drawing)
   hiding = [tab.address(), copied_by(tab, for_a_friend), while_shown]
-  expect counts(tab) == [0, 0, 4428]
+  expect counts(tab) == all_flipped
   tab.close()
 
   for address in hiding[..] + [showing] {
     friend = open_cushion(address, browser: "friend")
-    expect counts(friend) == if address == showing { [0, 0, 4428] } else { untouched }
+    expect counts(friend) == if address == showing { all_flipped } else { untouched }
     expect has_lettering(friend) == (address == showing)
     friend.close()
   }
-}
-
-fn longest_link(is_swapped: Bool = false) -> Text {
-  design = Design { colorway: :midnight, is_swapped, message: "😀".repeat(30) }
-  "/#{Link { design, drawn: random_drawing(6) }.code()}"
 }
 
 test "the longest link opens exactly, whether it's loaded or pasted, with no demonstration" {
@@ -123,7 +102,7 @@ test "a reload in the middle of a step gives what that would have left" {
   set_time_limit(120s)
   tab = open_cushion()
   draw_ring(tab)
-  ring = counts(tab)
+  drawn = counts(tab)
   step = each(Interrupted.all)
   match step {
     :wave => tab.click("Flip all")
@@ -136,9 +115,9 @@ test "a reload in the middle of a step gives what that would have left" {
   tab.reload()
   wait(300ms)
   match step {
-    :wave => expect counts(tab) == [0, 0, 4428]
+    :wave => expect counts(tab) == all_flipped
     :showing => expect counts(tab) == untouched
-    :keyboard_stroke => expect counts(tab)[2] > ring[2] and hue_at(tab, 61.0, 43.3) == :red
+    :keyboard_stroke => expect counts(tab)[2] > drawn[2] and hue_at(tab, 61.0, 43.3) == :red
   }
 }
 
@@ -155,7 +134,7 @@ test "a link shows only what it holds, even in the tab or the browser that drew 
 
   tab.reload()
   wait(300ms)
-  expect counts(tab) == [0, 0, 4428]
+  expect counts(tab) == all_flipped
 
   // The query makes this load the page again.
   tab.visit(each("/#holly.VA", "/?again#holly.VA"))
@@ -180,14 +159,14 @@ test "with no room to store it, all else works, and a reload doesn't bring back 
   set_time_limit(120s)
   tab = open_cushion()
   draw_ring(tab)
-  ring = counts(tab)
+  drawn = counts(tab)
   tab.set_storage_full(true)
   for button in ["Flip all", "blue and gold", "Undo", "green and red"] {
     tab.click(button)
     wait(600ms)
   }
 
-  expect counts(tab) == ring and copied_by(tab, with_drawing).size > 700
+  expect counts(tab) == drawn and copied_by(tab, with_drawing).size > 700
   tab.click("Flip all")
   wait(200ms)
   tab.reload()
@@ -201,7 +180,7 @@ test "something else that's in the storage is ignored" {
   tab.store(:session, storage_key, each("nonsense", longest_link()[2..]))
   tab.reload()
   wait(300ms)
-  expect counts(tab) == untouched and tab.texts(css(".counts dt"))[0] == "green"
+  expect counts(tab) == untouched and count_names(tab)[0] == "green"
 }
 
 test "an old link opens hidden over any drawing, and removing its message leaves plain backs" {
@@ -218,10 +197,10 @@ test "an old link opens hidden over any drawing, and removing its message leaves
 
   draw_ring(tab)
   before = copied_by(tab, with_drawing)
-  expect fixtures.ring().any(((x, y)) => hue_at(tab, x, y - 0.7) == :yellow)
+  expect ring().any(((x, y)) => hue_at(tab, x, y - 0.7) == :yellow)
   tab.click("Remove the message")
   wait(200ms)
-  expect fixtures.ring().all(((x, y)) => hue_at(tab, x, y - 0.7) == :red)
+  expect ring().all(((x, y)) => hue_at(tab, x, y - 0.7) == :red)
   expect copied_by(tab, with_drawing) == before.replace("SVQnUyBBIEdJUkw", "")
   expect not tab.has_text(css("header"), written)
 
@@ -233,15 +212,15 @@ test "an old link opens hidden over any drawing, and removing its message leaves
 
 test "a swap lasts through a reload, and both kinds of link carry it" {
   set_time_limit(120s)
-  tab = open_cushion("/#2.holly..smooth.end")
+  tab = open_cushion(plain_holly)
   tab.click(swap)
   draw_ring(tab)
-  ring = counts(tab)
+  drawn = counts(tab)
   tab.reload()
-  expect tab.is_checked(swap) and counts(tab) == ring
+  expect tab.is_checked(swap) and counts(tab) == drawn
 
   // Nothing is painted until the first picture.
-  expect becomes_true(1s, () => helpers.shade_at(tab, 30.0, 44.0) != (0, 0, 0))
+  expect becomes_true(1s, () => shade_at(tab, 30.0, 44.0) != (0, 0, 0))
   expect ring_and_ground(tab) == (:green, :red)
   (ringed, smooth) = (copied_by(tab, with_drawing), copied_by(tab, for_a_friend))
   tab.close()
@@ -249,7 +228,7 @@ test "a swap lasts through a reload, and both kinds of link carry it" {
   for address in [ringed, smooth] {
     friend = open_cushion(address, browser: "friend")
     expect friend.is_checked(swap) and count_names(friend) == ["red", "on edge", "green"]
-    expect counts(friend) == if address == ringed { ring } else { untouched }
+    expect counts(friend) == if address == ringed { drawn } else { untouched }
     expect ring_and_ground(friend) == (if address == ringed { Hue.green } else { Hue.red }, Hue.red)
     friend.close()
   }
@@ -267,7 +246,7 @@ test "a swap lasts through a reload even if nothing can be stored" {
 
 test "a swapped link that has lost any of its end gives a green cushion, with the switch off" {
   set_time_limit(120s)
-  tab = open_cushion("/#2.holly..smooth.end")
+  tab = open_cushion(plain_holly)
   tab.set_frame_rate(5)
   tab.click(swap)
   whole = copied_by(tab, for_a_friend)
@@ -283,12 +262,12 @@ test "a swapped link that has lost any of its end gives a green cushion, with th
 
 test "a link from before there was a switch turns it off, and Back turns it on again" {
   set_time_limit(120s)
-  tab = open_cushion("/#2.holly..smooth.end")
+  tab = open_cushion(plain_holly)
   tab.click(swap)
   tab.visit(each("/#2.mermaid..smooth.end", "/#mermaid."))
   wait(200ms)
   expect not tab.is_checked(swap) and count_names(tab) == ["teal", "on edge", "violet"]
-  (red, green, _) = helpers.shade_at(tab, 30.0, 44.0)
+  (red, green, _) = shade_at(tab, 30.0, 44.0)
   expect counts(tab) == untouched and green > 2 * red
 
   tab.back()
@@ -308,11 +287,11 @@ test "Back to a link shows its own drawing, and not that of another with the sam
   // The query makes this load the page again, and Back too.
   tab.visit("/?again#{Link { design: Design { message: "" }, drawn: all_red }.code()}")
   tab.back()
-  expect tab.address() == ringed and counts(tab) == [4249, 0, 179]
+  expect tab.address() == ringed and counts(tab) == just_the_ring
   tab.reload()
-  expect counts(tab) == [4249, 0, 179]
+  expect counts(tab) == just_the_ring
   tab.forward()
-  expect counts(tab) == [0, 0, 4428]
+  expect counts(tab) == all_flipped
 }
 
 type Move = load | paste | back | forward | reload | turn_all | swap_colors | copy_for_a_friend
@@ -362,17 +341,6 @@ test "wherever the tab goes, it shows what that link holds, or what has been don
 
     wait(400ms)
     expect counts(tab) == [4428 - backs, 0, backs]
-  }
-}
-
-const plain_holly = "/#2.holly..smooth.end"
-const just_the_ring: List<Int> = [4249, 0, 179]
-
-// The counts are the same every time that they're looked at, for four seconds.
-fn expect_to_stay(tab: BrowserTab, wanted: [Int]) {
-  for _ in 0..10 {
-    wait(400ms)
-    expect counts(tab) == wanted
   }
 }
 

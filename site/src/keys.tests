@@ -1,5 +1,5 @@
 import test_tabs { css, wait }
-import ./helpers { counts, hue_at, move_to, open_cushion }
+import ./helpers { all_flipped, counts, hue_at, move_to, open_cushion, untouched }
 
 with test_tabs
 
@@ -9,7 +9,7 @@ test "the arrow keys stroke from the middle, and with Shift they only move" {
   tab.focus(css("#sequins"))
   for _ in 0..5 { tab.press("shift+left") }
   wait(1s)
-  expect counts(tab) == [4428, 0, 0]
+  expect counts(tab) == untouched
 
   tab.key_down("up")
   for _ in 0..5 { tab.key_repeat("up") }
@@ -28,7 +28,7 @@ test "down smooths and right goes right, but the browser keeps its own shortcuts
   tab.focus(css("#sequins"))
   for keys in ["ctrl+down", "alt+down", "meta+down"] { tab.press(keys) }
   wait(1s)
-  expect counts(tab) == [0, 0, 4428] and tab.count(css(".hand")) == 0
+  expect counts(tab) == all_flipped and tab.count(css(".hand")) == 0
 
   for _ in 0..5 { tab.press("shift+right") }
   tab.key_down("down")
@@ -156,5 +156,5 @@ test "the arrows draw downward with the pen, and rub out upward with the eraser"
   for _ in 0..5 { tab.press("down") }
   for _ in 0..5 { tab.press("up") }
   wait(1s)
-  expect counts(tab) == [4428, 0, 0]
+  expect counts(tab) == untouched
 }

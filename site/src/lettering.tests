@@ -1,23 +1,21 @@
 import random
-import test_tabs { BrowserTab, TestColor, css, wait }
+import test_tabs { BrowserTab, TestColor, wait }
 import unicode
 import ./design { Design, Message }
 import ./dyes { Colorway }
+import ./helpers { between, hue_at, open_cushion, pixels_at, sew, shade_at }
 import ./link { Link }
-import ./helpers { hue_at, open_cushion, pixels_per_unit, sew }
 
 with test_tabs
 
 // How many lines of gold or cream there are on the way from one place to another. They're too thin
 // for `hue_at`, which mixes several sequins.
 fn outlines_between(tab: BrowserTab, from: (F64, F64), to: (F64, F64)) -> Int {
-  unit = pixels_per_unit(tab)
   steps = 2.0 * max((to.0 - from.0).abs(), (to.1 - from.1).abs())
+  places = List.filled_by(steps.to_int_clamped() + 1, step => between(from, to, F64(step) / steps))
   var found = 0, since_last = 99
-  for step in 0..=steps.to_int_clamped() {
-    share = F64(step) / steps
-    (x, y) = (from.0 + (to.0 - from.0) * share, from.1 + (to.1 - from.1) * share)
-    TestColor { r, g, b, .. } = tab.color_at(css("#sequins"), x * unit, y * unit)
+  for pixel in pixels_at(tab, places) {
+    TestColor { r, g, b, .. } = pixel
     since_last += 1
     if r > b + 10 and 2 * (g - b) > r - b {
       if since_last > 4 { found += 1 }
@@ -51,7 +49,7 @@ test "an emoji has the same pixels on every cushion" {
   for colorway in Colorway.all {
     for is_swapped in [false, true] {
       show(tab, Design { colorway, is_swapped, message })
-      seen.add([(36.0, 36.0), (55.0, 48.0)].map(((x, y)) => helpers.shade_at(tab, x, y)))
+      seen.add([(36.0, 36.0), (55.0, 48.0)].map(((x, y)) => shade_at(tab, x, y)))
     }
   }
 
@@ -62,7 +60,7 @@ test "on red backs, Canada's flag is red and white, and a present has a red ribb
   set_time_limit(120s)
   tab = open_cushion()
   show(tab, Design { message: "🇨🇦" })
-  (red, _, blue) = helpers.shade_at(tab, 44.0, 30.0)
+  (red, _, blue) = shade_at(tab, 44.0, 30.0)
   expect hue_at(tab, 28.0, 44.0) == :red and hue_at(tab, 55.0, 44.0) == :red and 10 * blue > 9 * red
   show(tab, Design { message: "🎁" })
   expect hue_at(tab, 37.0, 54.0) == :red and hue_at(tab, 48.0, 54.0) == :yellow
@@ -97,9 +95,9 @@ test "I ❤️ YOU has a red heart, an outline and letters on every cushion, and
   for design in [plain, Design { ..plain, message: "I ❤️ YOU" }] {
     tab.visit("/#{Link { design }.code()}")
     wait(200ms)
-    fronts.push(on_i_love_you.map(((x, y)) => helpers.shade_at(tab, x, y)))
+    fronts.push(on_i_love_you.map(((x, y)) => shade_at(tab, x, y)))
     show(tab, design)
-    backs.push(on_i_love_you.map(((x, y)) => helpers.shade_at(tab, x, y)))
+    backs.push(on_i_love_you.map(((x, y)) => shade_at(tab, x, y)))
   }
 
   expect fronts[0] == fronts[1] and hue_at(tab, 68.0, 26.0) == :red
@@ -129,7 +127,7 @@ test "an emoji looks the same whether or not it was typed with the mark that ask
     emoji = every_emoji[rng.below(every_emoji.size)]
     looks = ["{emoji}", "{emoji}\u{fe0f}"].map(message => {
       show(tab, Design { message })
-      [(55.0, 44.0), (42.0, 56.0)].map(((x, y)) => helpers.shade_at(tab, x, y))
+      [(55.0, 44.0), (42.0, 56.0)].map(((x, y)) => shade_at(tab, x, y))
     })
 
     expect (emoji, looks[0]) == (emoji, looks[1])
@@ -139,10 +137,7 @@ test "an emoji looks the same whether or not it was typed with the mark that ask
 // Pixels from across the middle of the cushion, and from the last of two lines.
 fn look_of(tab: BrowserTab, message: Message) -> List<TestColor> {
   show(tab, Design { message })
-  unit = pixels_per_unit(tab)
-  List.filled_by(40, step => {
-    tab.color_at(css("#sequins"), (15.0 + 2.0 * F64(step)) * unit, [44.0, 60.0][step % 2] * unit)
-  })
+  pixels_at(tab, List.filled_by(40, step => (15.0 + 2.0 * F64(step), [44.0, 60.0][step % 2])))
 }
 
 // Whether the last line runs from the right. It's compared with copies that have a mark to say so.

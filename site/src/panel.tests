@@ -2,17 +2,12 @@ import codec
 import random
 import test_tabs { BrowserTab, TestColor, css, role, wait }
 import ./helpers {
-  Hue, count_names, counts, field, hue_at, open_cushion, pixels_per_unit, ring_and_ground, sew,
-  stroke, swap,
+  all_flipped, copied_by, count_names, counts, draw_ring, field, for_a_friend, has_lettering,
+  hue_at, hues_on_a_t, just_the_ring, on_a_t, open_cushion, plain_holly, ring_and_ground, samples,
+  sew, shade_at, stroke, swap, untouched, with_drawing,
 }
 
 with test_tabs
-
-// A T has ink at both ends of its bar and at the foot of its stem, and none beside that. An L, a
-// mirrored letter or one that's upside down would give another answer.
-const on_a_t = [(41.0, 27.0), (69.0, 27.0), (55.0, 60.0), (41.0, 60.0), (69.0, 60.0)]
-
-fn hues(tab: BrowserTab) -> List<Hue> { on_a_t.map(((x, y)) => hue_at(tab, x, y)) }
 
 test "a message is shown once, hidden, and found again by stroking" {
   set_time_limit(120s)
@@ -20,21 +15,12 @@ test "a message is shown once, hidden, and found again by stroking" {
   sew(tab, " T ")
   expect tab.value(field) == "" and tab.is_visible("Your message is sewn in. Stroke up to find it.")
   wait(2s)
-  expect hues(tab) == [:yellow, :yellow, :yellow, :red, :red]
+  expect hues_on_a_t(tab) == [:yellow, :yellow, :yellow, :red, :red]
 
   wait(3s)
-  expect counts(tab) == [4428, 0, 0] and hues(tab).all(hue => hue == :green)
+  expect counts(tab) == untouched and hues_on_a_t(tab).all(hue => hue == :green)
   stroke(tab, (41.0, 70.0), (41.0, 18.0))
-  expect hues(tab) == [:yellow, :green, :green, :red, :green]
-}
-
-// Pixels from all over the part of the cushion that a message can cover.
-fn samples(tab: BrowserTab) -> List<TestColor> {
-  unit = pixels_per_unit(tab)
-  List.filled_by(120, step => {
-    (x, y) = (15.0 + 7.0 * F64(step % 12), 14.0 + 0.5 * F64(step))
-    tab.color_at(css("#sequins"), x * unit, y * unit)
-  })
+  expect hues_on_a_t(tab) == [:yellow, :green, :green, :red, :green]
 }
 
 test "a smooth cushion looks exactly the same with the greeting, an emoji or no message" {
@@ -134,13 +120,13 @@ test "a corrected message stays out of the field, which can still undo what's ty
 test "after the button has sewn a message, Ctrl+Z still brings the drawing back" {
   set_time_limit(120s)
   tab = open_cushion()
-  helpers.draw_ring(tab)
+  draw_ring(tab)
   tab.type(field, "T")
   tab.click("Sew it")
   wait(200ms)
   tab.press("ctrl+z")
   wait(1s)
-  expect counts(tab) == [4249, 0, 179] and tab.value(field) == ""
+  expect counts(tab) == just_the_ring and tab.value(field) == ""
 }
 
 test "a second message replaces the first, and Flip all keeps it showing" {
@@ -151,7 +137,7 @@ test "a second message replaces the first, and Flip all keeps it showing" {
   sew(tab, "L")
   tab.click("Flip all")
   wait(5s)
-  expect counts(tab) == [0, 0, 4428]
+  expect counts(tab) == all_flipped
   expect [(46.0, 27.0), (66.0, 27.0), (66.0, 61.0)].map(((x, y)) => hue_at(tab, x, y))
     == [:yellow, :red, :yellow]
 }
@@ -175,20 +161,20 @@ test "new colors make a new cushion with the same message, and the same colors c
   wait(2s)
   tab.click("blue and gold")
   wait(1s)
-  expect tab.texts(css(".counts dt")) == ["blue", "on edge", "gold"]
-  expect counts(tab) == [4428, 0, 0] and hues(tab).all(hue => hue == :blue)
+  expect count_names(tab) == ["blue", "on edge", "gold"]
+  expect counts(tab) == untouched and hues_on_a_t(tab).all(hue => hue == :blue)
 
   tab.click("Flip all")
   wait(2s)
   tab.click("blue and gold")
   wait(1s)
-  expect hues(tab) == [:blue, :blue, :blue, :yellow, :yellow]
+  expect hues_on_a_t(tab) == [:blue, :blue, :blue, :yellow, :yellow]
 }
 
 test "new colors keep the drawing from their first picture, and start no demonstration" {
   set_time_limit(120s)
   tab = open_cushion(is_calm: false)
-  helpers.draw_ring(tab)
+  draw_ring(tab)
   drawn = counts(tab)
   tab.click("blue and gold")
   for _ in 0..10 {
@@ -208,7 +194,7 @@ test "a pasted link leaves nothing of the drawing, even if it's the address that
     wait(600ms)
     tab.visit(address)
     wait(1s)
-    expect counts(tab) == [4428, 0, 0]
+    expect counts(tab) == untouched
   }
 }
 
@@ -217,17 +203,14 @@ test "a friend who opens the link gets the same cushion, with its message hidden
   tab = open_cushion()
   sew(tab, "T")
   tab.click("blue and gold")
-  tab.click("Copy a link for a friend")
-  wait(100ms)
-  link = tab.copied() else ""
-  expect link.starts_with("http") and link.ends_with("/#2.midnight.VA.smooth.end")
+  expect copied_by(tab, for_a_friend) == "/#2.midnight.VA.smooth.end"
   tab.close()
 
   friend = open_cushion(each("/#2.midnight.VA.smooth.end", "/#midnight.VA"))
-  expect counts(friend) == [4428, 0, 0] and hues(friend).all(hue => hue == :blue)
+  expect counts(friend) == untouched and hues_on_a_t(friend).all(hue => hue == :blue)
   friend.click("Flip all")
   wait(2s)
-  expect hues(friend) == [:blue, :blue, :blue, :yellow, :yellow]
+  expect hues_on_a_t(friend) == [:blue, :blue, :blue, :yellow, :yellow]
 }
 
 test "the first cushion has a greeting, and so does one whose link is damaged" {
@@ -237,7 +220,7 @@ test "the first cushion has a greeting, and so does one whose link is damaged" {
     expect tab.is_visible("That link is damaged, so this is a fresh cushion.") == (address != "/")
     tab.click("Flip all")
     wait(2s)
-    expect any step in 0..20 { hue_at(tab, 25.0 + 3.0 * F64(step), 32.0) == :yellow }
+    expect has_lettering(tab)
     tab.close()
   }
 }
@@ -257,11 +240,11 @@ test "the opening demonstration doesn't uncover a friend's message" {
   set_time_limit(120s)
   tab = open_cushion("/#holly.TUFSUlkgTUU_", is_calm: false)
   wait(3s)
-  expect counts(tab) == [4428, 0, 0]
+  expect counts(tab) == untouched
 }
 
 // The ways to come by a cushion that has somebody's message on it.
-type Arrival =
+type Route =
   | opened
   | reloaded
   | pasted
@@ -274,16 +257,16 @@ type Arrival =
 const with_a_t = "/#holly.VA"
 
 // The last step is taken after `pause`, while whatever the one before it began may be going on.
-fn arrive(way: Arrival, pause: Duration) -> BrowserTab {
-  is_sewn = way is :sewn_and_recolored | :sewn_and_swapped
-  first_address = if is_sewn or way == :pasted { "/" } else { with_a_t }
+fn come_by(route: Route, pause: Duration) -> BrowserTab {
+  is_sewn = route is :sewn_and_recolored | :sewn_and_swapped
+  first_address = if is_sewn or route == :pasted { "/" } else { with_a_t }
   tab = open_cushion(first_address, is_calm: false)
   tab.set_frame_rate(5)
-  if way == :gone_back_to { tab.visit("/#sugar.") }
+  if route == :gone_back_to { tab.visit("/#sugar.") }
   if is_sewn { sew(tab, "T") }
 
   wait(pause)
-  match way {
+  match route {
     :opened => {}
     :reloaded => tab.reload()
     :pasted => tab.visit(with_a_t)
@@ -297,10 +280,10 @@ fn arrive(way: Arrival, pause: Duration) -> BrowserTab {
 
 test "however and whenever a message arrives, no sequin moves until the person moves it" {
   set_time_limit(120s)
-  tab = arrive(each(Arrival.all), each(0ms, 1s))
+  tab = come_by(each(Route.all), each(0ms, 1s))
   for _ in 0..8 {
     wait(400ms)
-    expect counts(tab) == [4428, 0, 0]
+    expect counts(tab) == untouched
   }
 }
 
@@ -316,7 +299,7 @@ test "a link that's pasted while a message is on show isn't smoothed later, and 
 
   sew(tab, "T")
   wait(2s)
-  expect hues(tab) == [:yellow, :yellow, :yellow, :red, :red]
+  expect hues_on_a_t(tab) == [:yellow, :yellow, :yellow, :red, :red]
 }
 
 test "three family emoji are sewn whole" {
@@ -345,8 +328,6 @@ test "a message is sewn whole if it has up to 30 characters of any size, and oth
   }
 }
 
-const plain_holly = "/#2.holly..smooth.end"
-
 test "a swapped cushion is red when it's smooth, and green when it's flipped" {
   set_time_limit(120s)
   tab = open_cushion(plain_holly)
@@ -354,42 +335,35 @@ test "a swapped cushion is red when it's smooth, and green when it's flipped" {
   tab.click(swap)
   wait(100ms)
   expect count_names(tab) == ["red", "on edge", "green"] and tab.is_disabled("Undo")
-  expect counts(tab) == [4428, 0, 0] and hues(tab).all(hue => hue == :red)
+  expect counts(tab) == untouched and hues_on_a_t(tab).all(hue => hue == :red)
 
   tab.click("Flip all")
   wait(2s)
-  expect counts(tab) == [0, 0, 4428] and hues(tab).all(hue => hue == :green)
+  expect counts(tab) == all_flipped and hues_on_a_t(tab).all(hue => hue == :green)
   tab.click("Smooth all")
   wait(2s)
-  expect counts(tab) == [4428, 0, 0] and hues(tab).all(hue => hue == :red)
+  expect counts(tab) == untouched and hues_on_a_t(tab).all(hue => hue == :red)
   stroke(tab, (41.0, 70.0), (41.0, 18.0))
-  expect hues(tab) == [:green, :red, :red, :green, :red]
-}
-
-// This link has the side of every sequin.
-fn drawing_link(tab: BrowserTab) -> Text {
-  tab.click("Copy a link with my drawing")
-  wait(100ms)
-  tab.copied() else panic("no link was copied")
+  expect hues_on_a_t(tab) == [:green, :red, :red, :green, :red]
 }
 
 test "a swap keeps the drawing and isn't a step, and a second one gives everything back" {
   set_time_limit(120s)
   tab = open_cushion(plain_holly)
-  helpers.draw_ring(tab)
+  draw_ring(tab)
   wait(2s)
-  (drawn, link, pixels) = (counts(tab), drawing_link(tab), samples(tab))
+  (drawn, link, pixels) = (counts(tab), copied_by(tab, with_drawing), samples(tab))
   expect ring_and_ground(tab) == (:red, :green)
 
   tab.click(swap)
   wait(100ms)
   expect ring_and_ground(tab) == (:green, :red)
   expect counts(tab) == drawn and count_names(tab) == ["red", "on edge", "green"]
-  expect drawing_link(tab) == link.replace("#2.holly.", "#2.holly-swapped.")
+  expect copied_by(tab, with_drawing) == link.replace("#2.holly.", "#2.holly-swapped.")
 
   tab.click("Undo")
   wait(2s)
-  expect counts(tab) == [4428, 0, 0] and ring_and_ground(tab) == (:red, :red)
+  expect counts(tab) == untouched and ring_and_ground(tab) == (:red, :red)
   expect tab.is_checked(swap) and tab.is_disabled("Undo")
 
   tab.click("Redo")
@@ -397,7 +371,7 @@ test "a swap keeps the drawing and isn't a step, and a second one gives everythi
   expect tab.is_checked(swap)
   tab.click(swap)
   wait(100ms)
-  expect (counts(tab), drawing_link(tab), samples(tab)) == (drawn, link, pixels)
+  expect (counts(tab), copied_by(tab, with_drawing), samples(tab)) == (drawn, link, pixels)
   expect count_names(tab) == ["green", "on edge", "red"]
 }
 
@@ -421,7 +395,7 @@ test "the swatches follow the switch, which stays on for other colors and messag
   expect fronts != backs
 
   tab.click("gold and blue")
-  helpers.draw_ring(tab)
+  draw_ring(tab)
   expect tab.is_checked(swap) and ring_and_ground(tab) == (:blue, :yellow)
   expect count_names(tab) == ["gold", "on edge", "blue"]
   sew(tab, "T")
@@ -431,7 +405,7 @@ test "the swatches follow the switch, which stays on for other colors and messag
 }
 
 fn brightness_at(tab: BrowserTab, x: F64, y: F64) -> Int {
-  (red, green, blue) = helpers.shade_at(tab, x, y)
+  (red, green, blue) = shade_at(tab, x, y)
   red + green + blue
 }
 
@@ -453,7 +427,7 @@ test "a message stands out from the swapped backs in every colorway" {
 test "the switch works from the keyboard, and leaves Undo and Redo their keys" {
   set_time_limit(120s)
   tab = open_cushion(plain_holly)
-  helpers.draw_ring(tab)
+  draw_ring(tab)
   drawn = counts(tab)
   tab.press_in("black and orange", "tab")
   expect tab.is_focused(role(:switch, swap))
@@ -463,7 +437,7 @@ test "the switch works from the keyboard, and leaves Undo and Redo their keys" {
 
   tab.press("ctrl+z")
   wait(1s)
-  expect counts(tab) == [4428, 0, 0] and tab.is_checked(swap)
+  expect counts(tab) == untouched and tab.is_checked(swap)
   tab.press("ctrl+shift+z")
   wait(1s)
   tab.press("space")

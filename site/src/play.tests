@@ -1,12 +1,11 @@
 import test_tabs { BrowserTab, css, wait }
-import ./fixtures
+import ./fixtures { ring }
 import ./helpers {
-  counts, draw_ring, field, hue_at, move_to, open_cushion, sew, stroke, trace_path,
+  all_flipped, count_names, counts, draw_ring, field, hue_at, move_to, open_cushion, sew, stroke,
+  trace_path, untouched,
 }
 
 with test_tabs
-
-const untouched: List<Int> = [4428, 0, 0]
 
 fn buttons(tab: BrowserTab) -> (Bool, Bool) { (tab.is_enabled("Undo"), tab.is_enabled("Redo")) }
 
@@ -45,15 +44,15 @@ test "Flip all is seen to swing back to the ring, and Smooth all on a smooth cus
   expect buttons(tab) == (false, false)
 
   draw_ring(tab)
-  ring = counts(tab)
+  drawn = counts(tab)
   for pause in [2s, 650ms] {
     tab.click("Flip all")
     wait(pause)
-    expect (counts(tab) == [0, 0, 4428]) == (pause == 2s)
+    expect (counts(tab) == all_flipped) == (pause == 2s)
     tab.click("Undo")
     expect test_tabs.becomes_true(1s, () => counts(tab)[1] > 500)
     wait(2s)
-    expect counts(tab) == ring
+    expect counts(tab) == drawn
   }
 }
 
@@ -63,16 +62,16 @@ test "the shortcuts work even from a button that has run out, but not in the mes
   (undo, redo) = ("{modifier}+z", "{modifier}+shift+z")
   tab = open_cushion()
   draw_ring(tab)
-  ring = counts(tab)
+  drawn = counts(tab)
   tab.press_in(field, undo)
   wait(600ms)
-  expect counts(tab) == ring
+  expect counts(tab) == drawn
 
   tab.click("Undo")
   wait(600ms)
   tab.press(redo)
   wait(600ms)
-  expect counts(tab) == ring
+  expect counts(tab) == drawn
 
   // These all come before the next frame.
   for keys in [undo, redo, undo] { tab.press_in(css("#sequins"), keys) }
@@ -120,7 +119,7 @@ test "steps last through new colors, which Undo doesn't change" {
   set_time_limit(120s)
   tab = open_cushion()
   draw_ring(tab)
-  ring = counts(tab)
+  drawn = counts(tab)
   tab.click("Palm")
   stroke(tab, (75.0, 70.0), (75.0, 20.0))
   stroked = counts(tab)
@@ -131,7 +130,7 @@ test "steps last through new colors, which Undo doesn't change" {
 
   tab.click("Undo")
   wait(1s)
-  expect counts(tab) == ring and tab.texts(css(".counts dt")) == ["teal", "on edge", "violet"]
+  expect counts(tab) == drawn and count_names(tab) == ["teal", "on edge", "violet"]
   tab.click("Redo")
   wait(1s)
   expect counts(tab) == both
@@ -141,10 +140,10 @@ test "a message leaves the cushion smooth, and Undo brings the drawing back over
   set_time_limit(120s)
   tab = open_cushion()
   draw_ring(tab)
-  ring = counts(tab)
+  drawn = counts(tab)
   sew(tab, "IT'S A GIRL")
   wait(2s)
-  expect counts(tab) == [0, 0, 4428]
+  expect counts(tab) == all_flipped
   if each(false, true) {
     wait(3s)
     expect counts(tab) == untouched
@@ -152,8 +151,8 @@ test "a message leaves the cushion smooth, and Undo brings the drawing back over
 
   tab.click("Undo")
   wait(3s)
-  expect counts(tab) == ring
-  expect fixtures.ring().any(((x, y)) => hue_at(tab, x, y - 0.7) == :yellow)
+  expect counts(tab) == drawn
+  expect ring().any(((x, y)) => hue_at(tab, x, y - 0.7) == :yellow)
 }
 
 test "a link clears the steps" {

@@ -1,9 +1,10 @@
 import test_tabs { BrowserTab, css, wait }
-import ./helpers { counts, drag, hue_at, move_to, open_cushion, pixels_per_unit, shade_at, stroke }
+import ./helpers {
+  all_flipped, counts, drag, draw_ring, field, hue_at, move_to, open_cushion, pixels_at,
+  pixels_per_unit, shade_at, stroke, trace_path, untouched,
+}
 
 with test_tabs
-
-const untouched: List<Int> = [4428, 0, 0]
 
 test "a stroke up turns its track red, and a palm smooths it back" {
   set_time_limit(120s)
@@ -35,8 +36,8 @@ test "the comb leaves stripes" {
 test "the pen draws a whole ring and a dot, and the eraser cuts through it" {
   set_time_limit(120s)
   tab = open_cushion()
-  helpers.draw_ring(tab)
-  helpers.trace_path(tab, [(55.0, 75.0)])
+  draw_ring(tab)
+  trace_path(tab, [(55.0, 75.0)])
   wait(1s)
 
   // A sequin that's back up lies a little above its stitch.
@@ -105,12 +106,15 @@ test "a stroke ends if the person goes to another tab in the middle of it" {
   expect tab.count(css(".hand.down")) == 0
 }
 
+// The stars' canvas reaches a tenth of the scene past each side.
+fn starlight_at(tab: BrowserTab, places: [(F64, F64)]) -> List<Int> {
+  pixels_at(tab, places.map(((x, y)) => (11.0 + x, 8.8 + y)), canvas: "#sparks")
+    .map(pixel => pixel.a)
+}
+
 // How much starlight there is along a line through the upper left, where the lamp is mirrored.
 fn starlight_seen(tab: BrowserTab) -> List<Int> {
-  unit = pixels_per_unit(tab)
-  List.filled_by(20, step => {
-    tab.color_at(css("#sparks"), (11.0 + 18.0 + F64(step)) * unit, (8.8 + 29.0) * unit).a
-  })
+  starlight_at(tab, List.filled_by(20, step => (18.0 + F64(step), 29.0)))
 }
 
 test "the brightest sequins have stars, which move as the lamp follows the pointer" {
@@ -179,9 +183,8 @@ test "two fingers each leave their own track" {
 // How many pixels are lit along a line through the lower right of the cushion, where nothing
 // glints.
 fn sparks_seen(tab: BrowserTab) -> Int {
-  unit = pixels_per_unit(tab)
-  xs = List.filled_by(30, step => (11.0 + 76.0 + 0.6 * F64(step)) * unit)
-  xs.count(x => tab.color_at(css("#sparks"), x, (8.8 + 76.0) * unit).a > 0)
+  places = List.filled_by(30, step => (76.0 + 0.6 * F64(step), 76.0))
+  starlight_at(tab, places).count(opacity => opacity > 0)
 }
 
 test "flipping throws sparks that soon fade, unless the person asks for less motion" {
@@ -203,7 +206,7 @@ test "Flip all and Smooth all turn every sequin, even if one interrupts the othe
   tab = open_cushion()
   tab.click("Flip all")
   wait(2s)
-  expect counts(tab) == [0, 0, 4428] and hue_at(tab, 15.0, 70.0) == :red
+  expect counts(tab) == all_flipped and hue_at(tab, 15.0, 70.0) == :red
 
   tab.click("Smooth all")
   wait(600ms)
@@ -217,11 +220,8 @@ test "Flip all and Smooth all turn every sequin, even if one interrupts the othe
 
 // How many of 120 points show the cloth, in a band 12 deep that's level with `y`.
 fn cloth_seen(tab: BrowserTab, y: F64) -> Int {
-  unit = pixels_per_unit(tab)
-  points = List.filled_by(120, step => (45.0 + F64(step % 20), y - 6.0 + 0.1 * F64(step)))
-  points.count(((across, down)) => {
-    tab.color_at(css("#sequins"), across * unit, down * unit).a < 128
-  })
+  places = List.filled_by(120, step => (45.0 + F64(step % 20), y - 6.0 + 0.1 * F64(step)))
+  pixels_at(tab, places).count(pixel => pixel.a < 128)
 }
 
 test "either wave stands the sequins on edge as it passes, so that the cloth shows between them" {
@@ -275,7 +275,7 @@ test "a stroke ends with its cushion, however that's changed, and the next one s
   match change {
     :colors => tab.press_in("blue and gold", "enter")
     :message => {
-      tab.paste("Hide a message on the backs", "T")
+      tab.paste(field, "T")
       tab.press("enter")
       wait(4s)
     }
