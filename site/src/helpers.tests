@@ -117,6 +117,9 @@ pub fn expect_to_stay(tab: BrowserTab, wanted: [Int]) {
 
 pub fn count_names(tab: BrowserTab) -> List<Text> { tab.texts(css(".counts dt")) }
 
+// Whether Undo and Redo are enabled.
+pub fn buttons(tab: BrowserTab) -> (Bool, Bool) { (tab.is_enabled("Undo"), tab.is_enabled("Redo")) }
+
 pub fn pixels_at(
   tab: BrowserTab,
   places: [(F64, F64)],

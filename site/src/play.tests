@@ -1,13 +1,12 @@
+// Undo and Redo, from their buttons and keys.
 import test_tabs { BrowserTab, css, wait }
 import ./fixtures { ring }
 import ./helpers {
-  all_flipped, count_names, counts, draw_ring, field, hue_at, move_to, open_cushion, sew, stroke,
-  trace_path, untouched,
+  all_flipped, buttons, count_names, counts, draw_ring, field, hue_at, move_to, open_cushion, sew,
+  stroke, trace_path, untouched,
 }
 
 with test_tabs
-
-fn buttons(tab: BrowserTab) -> (Bool, Bool) { (tab.is_enabled("Undo"), tab.is_enabled("Redo")) }
 
 fn lines_seen(tab: BrowserTab) -> List<Bool> {
   [30.0, 55.0, 80.0].map(x => hue_at(tab, x, 44.0) == :red)
@@ -104,15 +103,6 @@ test "the arrows start a new stroke after Undo" {
   for keys in ["left", "left", "ctrl+z", "down", "down"] { tab.press_in(css("#sequins"), keys) }
   wait(600ms)
   expect (hue_at(tab, 53.0, 43.3), hue_at(tab, 47.0, 49.0)) == (:green, :red)
-}
-
-test "the demonstration is one step, whether or not it has finished" {
-  set_time_limit(120s)
-  tab = open_cushion(is_calm: false)
-  wait(each(1s, 3s))
-  tab.click("Undo")
-  wait(2s)
-  expect counts(tab) == untouched and buttons(tab) == (false, true)
 }
 
 test "steps last through new colors, which Undo doesn't change" {

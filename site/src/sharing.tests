@@ -1,8 +1,49 @@
 import test_tabs { css, wait }
-import ./helpers { counts, draw_ring, for_a_friend, just_the_ring, open_cushion, with_drawing }
+import ./helpers {
+  all_flipped, copied_by, counts, draw_ring, for_a_friend, has_lettering, hues_on_a_t,
+  just_the_ring, open_cushion, sew, untouched, with_drawing,
+}
 import ./link { Link }
 
 with test_tabs
+
+test "a friend who opens the link gets the same cushion, with its message hidden" {
+  set_time_limit(120s)
+  tab = open_cushion()
+  sew(tab, "T")
+  tab.click("blue and gold")
+  expect copied_by(tab, for_a_friend) == "/#2.midnight.VA.smooth.end"
+  tab.close()
+
+  friend = open_cushion(each("/#2.midnight.VA.smooth.end", "/#midnight.VA"))
+  expect counts(friend) == untouched and hues_on_a_t(friend).all(hue => hue == :blue)
+  friend.click("Flip all")
+  wait(2s)
+  expect hues_on_a_t(friend) == [:blue, :blue, :blue, :yellow, :yellow]
+}
+
+test "only the link with the drawing gives the message away" {
+  set_time_limit(120s)
+  tab = open_cushion()
+  draw_ring(tab)
+  sew(tab, "IT'S A GIRL")
+  wait(2s)
+  while_shown = copied_by(tab, with_drawing)
+  tab.click("Undo")
+  tab.click("Flip all")
+  wait(2s)
+  showing = copied_by(tab, with_drawing)
+  hiding = [tab.address(), copied_by(tab, for_a_friend), while_shown]
+  expect counts(tab) == all_flipped
+  tab.close()
+
+  for address in hiding[..] + [showing] {
+    friend = open_cushion(address, browser: "friend")
+    expect counts(friend) == if address == showing { all_flipped } else { untouched }
+    expect has_lettering(friend) == (address == showing)
+    friend.close()
+  }
+}
 
 data RefusingCopier {}
 

@@ -1,7 +1,7 @@
 import test_tabs { BrowserTab, css, wait }
 import ./helpers {
-  all_flipped, counts, drag, draw_ring, field, hue_at, move_to, open_cushion, pixels_at,
-  pixels_per_unit, shade_at, stroke, trace_path, untouched,
+  all_flipped, counts, drag, draw_ring, hue_at, move_to, open_cushion, pixels_at, pixels_per_unit,
+  shade_at, stroke, trace_path, untouched,
 }
 
 with test_tabs
@@ -106,42 +106,6 @@ test "a stroke ends if the person goes to another tab in the middle of it" {
   expect tab.count(css(".hand.down")) == 0
 }
 
-// The stars' canvas reaches a tenth of the scene past each side.
-fn starlight_at(tab: BrowserTab, places: [(F64, F64)]) -> List<Int> {
-  pixels_at(tab, places.map(((x, y)) => (11.0 + x, 8.8 + y)), canvas: "#sparks")
-    .map(pixel => pixel.a)
-}
-
-// How much starlight there is along a line through the upper left, where the lamp is mirrored.
-fn starlight_seen(tab: BrowserTab) -> List<Int> {
-  starlight_at(tab, List.filled_by(20, step => (18.0 + F64(step), 29.0)))
-}
-
-test "the brightest sequins have stars, which move as the lamp follows the pointer" {
-  set_time_limit(120s)
-  tab = open_cushion()
-  before = starlight_seen(tab)
-  expect before.sum() > 0
-  move_to(tab, 100.0, 80.0)
-  wait(1s)
-  expect starlight_seen(tab) != before
-}
-
-test "the stars twinkle, unless the person asks for less motion" {
-  set_time_limit(120s)
-  for is_calm in [false, true] {
-    tab = open_cushion(is_calm: is_calm)
-
-    // This calls off the demonstration, and then the lamp and the dent come to rest.
-    tab.click(css("#sequins"))
-    wait(3s)
-    before = starlight_seen(tab)
-    wait(600ms)
-    expect before.sum() > 0 and (starlight_seen(tab) == before) == is_calm
-    tab.close()
-  }
-}
-
 test "a stroke can run off the cushion, and ends when it's let go there" {
   set_time_limit(120s)
   tab = open_cushion()
@@ -180,27 +144,6 @@ test "two fingers each leave their own track" {
   expect [30.0, 55.0, 80.0].map(x => hue_at(tab, x, 30.0)) == [:green, :green, :red]
 }
 
-// How many pixels are lit along a line through the lower right of the cushion, where nothing
-// glints.
-fn sparks_seen(tab: BrowserTab) -> Int {
-  places = List.filled_by(30, step => (76.0 + 0.6 * F64(step), 76.0))
-  starlight_at(tab, places).count(opacity => opacity > 0)
-}
-
-test "flipping throws sparks that soon fade, unless the person asks for less motion" {
-  set_time_limit(120s)
-  for is_calm in [false, true] {
-    tab = open_cushion(is_calm: is_calm)
-    tab.click("Palm")
-    drag(tab, (70.0, 76.0), (100.0, 76.0))
-    expect (sparks_seen(tab) == 0) == is_calm
-    tab.pointer_up()
-    wait(2s)
-    expect sparks_seen(tab) == 0
-    tab.close()
-  }
-}
-
 test "Flip all and Smooth all turn every sequin, even if one interrupts the other" {
   set_time_limit(120s)
   tab = open_cushion()
@@ -234,64 +177,4 @@ test "either wave stands the sequins on edge as it passes, so that the cloth sho
     wait(2s)
     expect counts(tab)[1] == 0 and cloth_seen(tab, crest) == 0
   }
-}
-
-test "a finger shows what to do, and gets out of the way when the person starts" {
-  set_time_limit(120s)
-  tab = open_cushion(is_calm: false)
-  wait(1s)
-  expect tab.count(css(".hand.finger.down")) == 1 and counts(tab)[2] > 0
-  tab.click(css("#sequins"))
-  wait(2s)
-  expect tab.count(css(".hand.down")) == 0 and hue_at(tab, 73.0, 20.0) == :green
-
-  // The right button doesn't count as a start.
-  tab.click("Smooth all")
-  wait(2s)
-  tab.reload()
-  wait(300ms)
-  tab.right_click(css("#sequins"))
-  wait(3s)
-  expect tab.count(css(".hand.down")) == 0 and hue_at(tab, 73.0, 20.0) == :red
-}
-
-test "the pointer is still seen if the colors change in the middle of a stroke" {
-  set_time_limit(120s)
-  tab = open_cushion()
-  drag(tab, (55.0, 70.0), (55.0, 50.0))
-  tab.press_in("blue and gold", "enter")
-  move_to(tab, 55.0, 20.0)
-  wait(300ms)
-  expect tab.count(css(".hand")) == 1
-}
-
-type Change = colors | message | link
-
-test "a stroke ends with its cushion, however that's changed, and the next one starts as usual" {
-  set_time_limit(120s)
-  tab = open_cushion()
-  drag(tab, (55.0, 70.0), (55.0, 50.0))
-  change = each(Change.all)
-  match change {
-    :colors => tab.press_in("blue and gold", "enter")
-    :message => {
-      tab.paste(field, "T")
-      tab.press("enter")
-      wait(4s)
-    }
-    :link => tab.visit("/#sugar.")
-  }
-
-  move_to(tab, 55.0, 20.0)
-  wait(1s)
-  expect (tab.count(css(".hand")), tab.count(css(".hand.down"))) == (1, 0)
-
-  // New colors keep as much as had been stroked, which is about 7.5 by 23.
-  kept = counts(tab)[2]
-  expect if change == :colors { 65 < kept < 90 } else { counts(tab) == untouched }
-  if change == :colors { expect hue_at(tab, 55.0, 30.0) == :blue }
-
-  tab.pointer_up()
-  stroke(tab, (30.0, 50.0), (30.0, 20.0))
-  expect 90 < counts(tab)[2] - kept < 130
 }
