@@ -17,6 +17,17 @@ await withTab([], async tab => {
     await tab.drawRing()
   }
 
+  // Redo's keys work before the page has drawn the Undo that gives them something to do.
+  await openWithRing()
+  await tab.run(() => {
+    for (const shiftKey of [false, true]) {
+      const keys = { key: "z", code: "KeyZ", ctrlKey: true, shiftKey, bubbles: true }
+      document.querySelector("#sequins").dispatchEvent(new KeyboardEvent("keydown", keys))
+    }
+  })
+  await sleep(1000)
+  deepEqual([await tab.counts(), await tab.buttons()], [ring, [true, false]])
+
   // An Undo isn't lost with the old cushion, and can be redone on the new one.
   await openWithRing()
   await tab.inOneFrame("Undo", swap)

@@ -72,7 +72,7 @@ test "the shortcuts work even from a button that has run out, but not in the mes
   wait(600ms)
   expect counts(tab) == drawn
 
-  // These all come before the next frame.
+  // None of these waits for the sequins. test/one_frame.mjs has them before the next frame too.
   for keys in [undo, redo, undo] { tab.press_in(css("#sequins"), keys) }
   wait(600ms)
   tab.press_in(field, redo)
