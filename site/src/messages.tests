@@ -2,11 +2,33 @@
 import test_tabs { BrowserTab, TestColor, css, wait }
 import ./fixtures { ring }
 import ./helpers {
-  all_flipped, copied_by, counts, draw_ring, expect_to_stay, field, hue_at, hues_on_a_t,
-  just_the_ring, open_cushion, plain_holly, samples, sew, stroke, swap, untouched, with_drawing,
+  all_flipped, copied_by, count_names, counts, draw_ring, expect_to_stay, field, has_lettering,
+  hue_at, hues_on_a_t, just_the_ring, open_cushion, plain_holly, samples, sew, stroke, swap,
+  untouched, with_drawing,
 }
 
 with test_tabs
+
+test "the example in README.md goes as it says" {
+  set_time_limit(120s)
+  tab = open_cushion("/", is_calm: each(false, true))
+  wait(3s)
+  tab.click("Smooth all")
+  wait(2s)
+  expect counts(tab) == untouched and count_names(tab) == ["green", "on edge", "red"]
+
+  tab.type(field, "HI")
+  tab.click("Sew it")
+  wait(2s)
+  expect counts(tab) == all_flipped and has_lettering(tab)
+  wait(3s)
+  expect counts(tab) == untouched and not has_lettering(tab)
+  expect tab.address() == "/#2.holly.SEk.smooth.end"
+
+  tab.click("Flip all")
+  wait(2s)
+  expect counts(tab) == all_flipped and has_lettering(tab)
+}
 
 test "a message is shown once, hidden, and found again by stroking" {
   set_time_limit(120s)
